@@ -1,0 +1,74 @@
+// Finds the slices of a tape on which print could be read.
+import ./quad { Bounds, Quad }
+import ./tape { Slice }
+
+// Ink stays within this share of the tape's width.
+pub const ink_share = 0.84
+
+// Slices are searched in bundles, most of which are too far away to be opened.
+const bundle_size = 32
+
+pub fn band(slice: Slice, share: F64) -> Quad {
+  Quad([slice.from.at(share), slice.to.at(share), slice.to.at(-share), slice.from.at(-share)])
+}
+
+// A slice can be read if it lies flat, face up and on the sheet, and no later paper lies over its
+// ink. The very next slice only touches it.
+pub spec fn is_readable(tape: [Slice], at: Int, sheet: Bounds) -> Bool {
+  slice = tape[at]
+  ink = band(slice, ink_share)
+  slice.side == :face
+    and slice.start == :flat
+    and slice.end == :flat
+    and sheet.holds(ink.bounds)
+    and every later in at + 2..tape.size { not ink.overlaps(band(tape[later], 1.0)) }
+}
+
+pub fn find(tape: [Slice], sheet: Bounds) -> List<Bool> {
+  claim result.size == tape.size
+  claim every at in 0..tape.size { result[at] == is_readable(tape, at, sheet) }
+
+  paper = tape.map(slice => band(slice, 1.0))
+  bundles = bundled(paper)
+  List.filled_by(tape.size, at => {
+    ink = band(tape[at], ink_share)
+    tape[at] is Slice { side: :face, start: :flat, end: :flat, .. }
+      and sheet.holds(ink.bounds)
+      and is_uncovered(ink, paper, bundles, at + 2)
+  })
+}
+
+spec fn are_bundles_of(bundles: [Bounds], paper: [Quad]) -> Bool {
+  bundles.size == (paper.size + bundle_size - 1) / bundle_size
+    and every at in 0..paper.size { bundles[at / bundle_size].holds(paper[at].bounds) }
+}
+
+fn bundled(paper: [Quad]) -> List<Bounds> {
+  claim are_bundles_of(result, paper)
+
+  var bundles = List<Bounds>()
+  for at, quad in paper {
+    if at % bundle_size == 0 { bundles.push(quad.bounds) }
+    bundles[at / bundle_size] = bundles[at / bundle_size].joined(quad.bounds)
+  }
+
+  bundles
+}
+
+fn is_uncovered(ink: Quad, paper: [Quad], bundles: [Bounds], from: Int) -> Bool {
+  proved require from >= 0 and are_bundles_of(bundles, paper)
+  claim result == every later in from..paper.size { not ink.overlaps(paper[later]) }
+
+  var at = from
+  while at < paper.size {
+    if not ink.bounds.meets(bundles[at / bundle_size]) {
+      at = (at / bundle_size + 1) * bundle_size
+    } else if ink.overlaps(paper[at]) {
+      return false
+    } else {
+      at += 1
+    }
+  }
+
+  true
+}

@@ -1,0 +1,44 @@
+import ./strokes { arc, through }
+import ./tape
+
+const sheet = Bounds { left: 0, top: 0, right: 1000, bottom: 800 }
+
+// The stretches of the line y = 100 that have room, each as its first and last x.
+fn stretches(strokes: [List<(Int, Int)>]) -> List<(Int, Int)> {
+  slices = strokes.flat_map(corners => tape.lay(through(corners), 60.0))
+  room = find(slices, sheet)
+  var found = List<(Int, Int)>()
+  for at, slice in slices {
+    (from, to) = (slice.from.at(0.0), slice.to.at(0.0))
+    if not room[at] or not from.y.is_near(100.0, 0.01) or not to.y.is_near(100.0, 0.01) { continue }
+    if not room[at - 1] { found.push((from.x.round().to_int_clamped(), 0)) }
+    found[found.size - 1].1 = to.x.round().to_int_clamped()
+  }
+
+  found
+}
+
+// Slices are 5 long, and start 9 from the torn end.
+test "a straight tape has room from one torn end to the other" {
+  expect stretches([[(100, 100), (601, 100)]]) == [(109, 589)]
+}
+
+test "tape that crosses on top takes room away, and tape underneath doesn't" {
+  across: List<(Int, Int)> = [(100, 100), (601, 100)]
+  down: List<(Int, Int)> = [(300, 10), (300, 300)]
+  expect stretches([across, down]) == [(109, 269), (334, 589)]
+  expect stretches([down, across]) == [(109, 589)]
+}
+
+test "there's no room under a fold's flap" {
+  expect stretches([[(100, 100), (600, 100), (399, 100)]]) == [(109, 399)]
+}
+
+test "there's no room off the sheet" {
+  expect stretches([[(-100, 100), (1100, 100)]]) == [(4, 999)]
+}
+
+test "a bend doesn't cover itself" {
+  room = find(tape.lay(arc(50.0, 270), 60.0), sheet)
+  expect room.count(has_room => not has_room) == 2
+}

@@ -1,0 +1,56 @@
+// Puts the words and the tape together. The page's main rules are claimed here.
+import ./quad { Bounds }
+import ./room
+import ./tape { Slice }
+import ./typeset { Need }
+import ./words { Word }
+
+pub const slices_per_column = 3
+
+// A ticket begins with a stub, for its perforation and its number, which stays with its first word.
+pub const stub_slices = 11
+
+// A printed word takes the slices from `start` up to `end`, with its stub if it has one.
+pub data Printed { word: Word, start: Int, end: Int }
+
+pub data Layout { printed: List<Printed>, queue: List<Word> }
+
+pub fn compose(words: [Word], tape: [Slice], sheet: Bounds) -> Layout {
+  // Every word is printed or queued, once and in order.
+  claim result.printed.map(it => it.word) + result.queue == words
+  claim every i in 1..result.printed.size { result.printed[i - 1].end <= result.printed[i].start }
+
+  // A printed word has all the slices that it needs, and each of them can be read.
+  claim every it in result.printed {
+    0 <= it.start
+      and it.end == it.start + need_of(it.word).width
+      and it.end <= tape.size
+      and every at in it.start..it.end { room.is_readable(tape, at, sheet) }
+  }
+
+  // No fold touches a word, and the back of the paper stays blank.
+  claim every at, slice in tape {
+    if slice.start == :crease or slice.end == :crease or slice.side != :face {
+      every it in result.printed { at < it.start or it.end <= at }
+    }
+  }
+
+  needs = words.map(need_of)
+  starts = typeset.place(needs, room.find(tape, sheet))
+  printed = List.filled_by(starts.size, i => {
+    Printed { word: words[i], start: starts[i], end: starts[i] + needs[i].width }
+  })
+
+  Layout { printed, queue: words[starts.size..] }
+}
+
+fn need_of(word: Word) -> Need {
+  gap = if word.after == :no_space { 0 } else { slices_per_column }
+  Need { gap, width: stub_of(word) + word.columns() * slices_per_column }
+}
+
+fn stub_of(word: Word) -> Int {
+  if word.after == :new_ticket { stub_slices } else { 0 }
+}
+
+pub fn Printed.first_letter(self) -> Int { @start + stub_of(@word) }

@@ -5,8 +5,8 @@ import ./route
 
 // After a fold, the paper lies face down for a little, and then curls face up again. If there's too
 // little of the leg left to be worth printing on, it stays face down until the next fold.
-const face_down_slices = 10
-pub const curl_slices = 18
+const face_down_slices = 8
+pub const curl_slices = 24
 const shortest_curling_leg = 52
 
 // How wide the paper looks in the middle of a curl, as a share of its width.

@@ -1,0 +1,21 @@
+import ./strokes { through }
+import ./tape { lay }
+
+test "each slice is painted once and casts one shadow, in order" (points: [(u8, u8)]) {
+  tape = lay(through(points.map(((x, y)) => (Int(x) * 3, Int(y) * 3))), 60.0)
+  cut = pieces(tape, [])
+  expect cut.flat_map(piece => piece.slices) == tape
+  expect cut.flat_map(piece => piece.casting) == tape
+  expect cut.all(piece => piece.slices.size <= 28)
+}
+
+test "a piece ends where a ticket starts" {
+  cut = pieces(lay(through([(0, 0), (301, 0)]), 60.0), [1, 40])
+  expect cut.map(piece => (piece.start, piece.ticket))
+    == [(0, 0), (1, 1), (28, 1), (40, 2), (56, 2)]
+}
+
+test "an outline goes out along one edge, under the next piece, and back along the other" {
+  tape = lay(through([(0, 100), (301, 100)]), 60.0)
+  expect outline(tape[1..2]) == "M9.0,70.0 14.0,70.0 17.0,70.6 17.0,129.4 14.0,130.0 9.0,130.0Z"
+}

@@ -1,0 +1,38 @@
+// The poster itself, which is also what people draw on.
+import ./paper
+import ./paper_view { PaperPiece }
+import ./pen
+import ./quad { Bounds }
+import ./scene
+import ./studio
+import ./themes { Theme }
+
+const tile_size = 75
+
+pub view Sheet() {
+  live sheet = studio.poster.sheet()
+  live theme = studio.poster.theme
+
+  <svg
+    id="poster"
+    viewBox="0 0 {@sheet.right} {@sheet.bottom}"
+    role="img"
+    aria-label="The poster"
+    on.pointerdown={pen.press(event)}
+    on.pointermove={pen.move(event)}
+    on.pointerup={pen.lift(event)}
+    on.pointercancel={pen.lift(event)}
+  >
+    <Tiles sheet={@sheet} theme={@theme}/>
+    for piece in paper.pieces(scene.tape, []) { <PaperPiece piece={piece} theme={@theme}/> }
+  </svg>
+}
+
+// The tape lies on a tiled kitchen counter.
+view Tiles(sheet: Bounds, theme: Theme) {
+  <rect width={sheet.right} height={sheet.bottom} fill={theme.ground}/>
+  <g stroke="#fff" stroke-opacity="0.09" stroke-width="2">
+    for x in tile_size..sheet.right by tile_size { <path d="M{x},0V{sheet.bottom}"/> }
+    for y in tile_size..sheet.bottom by tile_size { <path d="M0,{y}H{sheet.right}"/> }
+  </g>
+}

@@ -1,12 +1,188 @@
 @import "stet/look";
 
-@palette { color: #d6402b; gray: warm; buttons: ink }
+@palette { color: #f2c230; gray: warm }
+
+:root {
+  --radius: 6px;
+  --font-ticket: Menlo, "DejaVu Sans Mono", Consolas, "Liberation Mono", monospace;
+  --paper: #fffdf7;
+  --canary: #ffeb99;
+  --ink: #241c1a;
+  --faded-ink: #6b605a;
+  --red-ink: #c42b1c;
+}
+
+/* The frame */
+
+.studio {
+  display: grid;
+  grid-template:
+    "masthead stage" auto
+    "words    stage" minmax(9rem, 3fr)
+    "queue    stage" minmax(8rem, 2fr)
+    / 21rem minmax(0, 1fr);
+  gap: 1rem 1.75rem;
+  height: 100dvh;
+  padding: 1rem 1.25rem;
+}
+
+h1, h2, p { margin: 0 }
+
+.masthead { grid-area: masthead }
+
+.masthead h1 {
+  font: bold 0.95rem/1.2 var(--font-ticket);
+  letter-spacing: 0.2em;
+  text-transform: uppercase;
+}
+
+.masthead h1 span {
+  display: block;
+  width: fit-content;
+  margin-top: 0.4rem;
+  padding: 0.3rem 1.1rem;
+  background: var(--canary);
+  color: var(--ink);
+  font-size: 1.9rem;
+  letter-spacing: 0.04em;
+  rotate: -1.5deg;
+  mask:
+    conic-gradient(from 45deg at left, #000 90deg, #0000 0) left / 51% 9px repeat-y,
+    conic-gradient(from 225deg at right, #000 90deg, #0000 0) right / 51% 9px repeat-y;
+}
+
+.masthead p {
+  margin-top: 0.8rem;
+  color: var(--muted-foreground);
+}
+
+/* The words */
+
+.words {
+  grid-area: words;
+  display: flex;
+  flex-direction: column;
+  gap: 0.4rem;
+}
+
+.words textarea {
+  flex: 1;
+  field-sizing: fixed;
+  max-height: none;
+  padding: 0.75rem;
+  background: var(--paper);
+  color: var(--ink);
+  color-scheme: light;
+  font: 0.85rem/1.55 var(--font-ticket);
+  resize: none;
+}
+
+.words textarea::placeholder { color: var(--faded-ink) }
+
+/* The queue hangs from a printer's slot. */
+
+.printer {
+  grid-area: queue;
+  display: flex;
+  flex-direction: column;
+}
+
+.printer header {
+  display: flex;
+  flex-wrap: wrap;
+  align-items: center;
+  justify-content: space-between;
+  padding: 0.55rem 0.75rem;
+  border-bottom: 5px solid #000;
+  border-radius: 10px 10px 4px 4px;
+  background: #3a3532;
+}
+
+.printer h2 {
+  display: flex;
+  align-items: center;
+  gap: 0.4rem;
+  font-size: 0.875rem;
+}
+
+#tally {
+  color: #9fe3b0;
+  font-size: 0.8rem;
+  font-variant-numeric: tabular-nums;
+}
+
+.waiting #tally { color: var(--canary) }
+
+.slip {
+  display: flex;
+  flex-direction: column;
+  gap: 0.4rem;
+  min-height: 0;
+  margin: -2px 0.6rem 0;
+  padding: 0.8rem 0.75rem 1rem;
+  background: linear-gradient(#0005, #0000 10px) var(--paper);
+  color: var(--ink);
+  color-scheme: light;
+  mask: conic-gradient(from -45deg at bottom, #000 90deg, #0000 0) 50% / 12px 100%;
+}
+
+.advice {
+  color: var(--faded-ink);
+  font-size: 0.8rem;
+}
+
+.advice strong { color: var(--red-ink) }
+
+#queue {
+  overflow-y: auto;
+  font: 0.85rem/1.55 var(--font-ticket);
+  overflow-wrap: anywhere;
+  white-space: pre-wrap;
+}
+
+#queue mark {
+  background: var(--canary);
+  color: inherit;
+  font-weight: bold;
+}
+
+/* The poster */
+
+.stage {
+  grid-area: stage;
+  container-type: size;
+  position: relative;
+  display: grid;
+  place-items: center;
+}
 
 #poster {
-  display: block;
-  width: 100%;
+  width: min(100cqw, 100cqh * 4 / 3);
+  border-radius: 3px;
+  box-shadow: 0 10px 40px #0008;
   cursor: crosshair;
   touch-action: none;
   user-select: none;
   -webkit-user-select: none;
+}
+
+/* A touch that starts on a shape would be lost when that shape is replaced. */
+#poster * { pointer-events: none }
+
+.invitation {
+  position: absolute;
+  padding: 0.7rem 1.2rem;
+  border: 2px dashed #fffa;
+  background: #0005;
+  color: #fff;
+  font: bold clamp(0.8rem, 2.4cqw, 1.3rem) var(--font-ticket);
+  rotate: -3deg;
+  pointer-events: none;
+}
+
+/* A word is red while its ink is fresh, which shows the ones that have just moved. */
+.word { animation: dry 0.9s ease-in }
+
+@keyframes dry {
+  from { fill: #f0321a }
 }

@@ -1,8 +1,17 @@
 import ./pen
 import ./sheet_view { Sheet }
+import ./words_view { Queue, WordsField }
 
 view Page() {
-  <main on.keydown.escape={pen.abandon()}>
-    <Sheet/>
+  <main class="studio dark" on.keydown.escape={pen.abandon()}>
+    <header class="masthead">
+      <h1>"The Endless " <span>"Order Ticket"</span></h1>
+      <p>
+        "Draw, and your words spill out on printer tape. Turn sharply to fold it. Loop over a word, and it moves along."
+      </p>
+    </header>
+    <WordsField/>
+    <div class="stage"><Sheet/></div>
+    <Queue/>
   </main>
 }

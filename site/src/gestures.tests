@@ -1,10 +1,7 @@
 // Steps that the page tests share. Positions are in the poster's own units.
 import test_tabs { BrowserTab, css }
 
-pub fn point_at(tab: BrowserTab, x: Int, y: Int) {
-  scale = tab.bounding_box(css("#poster")).width / 1200.0
-  tab.point_at(css("#poster"), F64(x) * scale, F64(y) * scale)
-}
+pub fn point_at(tab: BrowserTab, x: Int, y: Int) { tab.point_at(css("#poster"), F64(x), F64(y)) }
 
 // Draws through the corners, and keeps the button down.
 pub fn start_drawing(tab: BrowserTab, corners: [(Int, Int)]) {
@@ -18,3 +15,10 @@ pub fn draw(tab: BrowserTab, corners: [(Int, Int)]) {
   start_drawing(tab, corners)
   tab.pointer_up()
 }
+
+// The words on the poster, from the start of the tape.
+pub fn printed(tab: BrowserTab) -> Text {
+  tab.texts(css(".word")).map(word => word.words().list().join("")).join(" ")
+}
+
+pub fn queued(tab: BrowserTab) -> Text { tab.texts(css("#queue")).join("") }

@@ -1,4 +1,5 @@
 // The poster itself, which is also what people draw on.
+import ./ink_view { Ink }
 import ./paper
 import ./paper_view { PaperPiece }
 import ./pen
@@ -24,8 +25,12 @@ pub view Sheet() {
     on.pointercancel={pen.lift(event)}
   >
     <Tiles sheet={@sheet} theme={@theme}/>
-    for piece in paper.pieces(scene.tape, []) { <PaperPiece piece={piece} theme={@theme}/> }
+    for piece in paper.pieces(scene.tape, scene.ticket_starts) {
+      <PaperPiece piece={piece} theme={@theme}/>
+    }
+    <Ink theme={@theme}/>
   </svg>
+  if scene.tape.is_empty() { <p class="invitation">"Drag here to pull out some tape"</p> }
 }
 
 // The tape lies on a tiled kitchen counter.

@@ -1,0 +1,60 @@
+import test_tabs { BrowserTab, css, open_tab }
+import ./gestures { draw, printed, queued, start_drawing }
+
+with test_tabs
+
+// The word's number counts from 1.
+fn first_letter(tab: BrowserTab, word: Int) -> Text {
+  tab.attribute(css(".word:nth-of-type({word}) text:first-of-type"), "transform") else ""
+}
+
+test "words wait in the queue until there's tape for them" {
+  tab = open_tab("/")
+  tab.type("Your words", "two eggs on rye")
+  expect (printed(tab), queued(tab)) == ("", "two eggs on rye")
+
+  draw(tab, [(100, 100), (320, 100)])
+  expect (printed(tab), queued(tab)) == ("two eggs", "on rye")
+  expect tab.texts(css("#tally")) == ["2 of 4 words printed"]
+
+  draw(tab, [(100, 300), (320, 300)])
+  expect (printed(tab), queued(tab)) == ("two eggs on rye", "")
+  expect tab.is_visible("Order up!")
+}
+
+// The tape's first whole slice is at x = 109. A stub is 55 long, and a letter or a space is 15.
+test "a word moves along as soon as it's covered, and the one before it stays" {
+  tab = open_tab("/")
+  tab.type("Your words", "two eggs on rye with butter")
+  draw(tab, [(100, 100), (601, 100)])
+  expect first_letter(tab, 1) == "translate(171.5 100.0) rotate(0.0)"
+  expect first_letter(tab, 2) == "translate(231.5 100.0) rotate(0.0)"
+
+  start_drawing(tab, [(300, 60), (300, 145)])
+  expect first_letter(tab, 1) == "translate(171.5 100.0) rotate(0.0)"
+  expect first_letter(tab, 2) == "translate(341.5 100.0) rotate(0.0)"
+  expect (printed(tab), queued(tab)) == ("two eggs on rye with", "butter")
+}
+
+test "a word that would cross a fold skips the blank back, and is printed whole after it" {
+  tab = open_tab("/")
+  tab.type("Your words", "one cheeseburger")
+  draw(tab, [(100, 100), (400, 100), (400, 300), (800, 300)])
+  expect printed(tab) == "one cheeseburger"
+  expect first_letter(tab, 2) == "translate(446.5 300.0) rotate(0.0)"
+}
+
+test "letters turn with the tape" {
+  tab = open_tab("/")
+  tab.type("Your words", "soup")
+  draw(tab, [(100, 100), (100, 400)])
+  expect first_letter(tab, 1) == "translate(100.0 171.5) rotate(90.0)"
+}
+
+test "with no words, the tape is blank and the queue asks for some" {
+  tab = open_tab("/")
+  tab.type("Your words", " \n ")
+  draw(tab, [(100, 100), (400, 100)])
+  expect printed(tab) == ""
+    and tab.is_visible("There's nothing to print. Type or paste some words.")
+}

@@ -1,0 +1,36 @@
+// Stands each letter of a printed word on its own slices of the tape.
+import ./geometry { Vector }
+import ./layout { Printed, slices_per_column }
+import ./tape { Rib, Slice }
+import ./words { columns_of }
+
+// A column is a quarter of the tape's width, and a fixed-pitch letter is 0.6 of its size wide.
+pub fn type_size(tape_width: F64) -> F64 { tape_width / 4.0 / 0.6 }
+
+pub data Glyph { letter: Text, middle: Vector, degrees: F64 }
+
+pub fn Glyph.transform(self) -> Text {
+  "translate({@middle.x.to_fixed(1)} {@middle.y.to_fixed(1)}) rotate({@degrees.to_fixed(1)})"
+}
+
+pub fn glyphs(printed: Printed, tape: [Slice]) -> List<Glyph> {
+  var found = List<Glyph>(), at = printed.first_letter()
+  for letter in printed.word.letters {
+    slices = columns_of(letter) * slices_per_column
+    rib = rib_at(tape, F64(at) + F64(slices) / 2.0)
+    found.push(Glyph { letter, middle: rib.at(0.0), degrees: rib.forward().degrees() })
+    at += slices
+  }
+
+  found
+}
+
+// The line across the tape at `position`, which counts slices and parts of one.
+pub fn rib_at(tape: [Slice], position: F64) -> Rib {
+  slice = tape[position.floor().to_int_clamped()]
+  share = position - position.floor()
+  Rib {
+    left: slice.from.left.toward(slice.to.left, share),
+    right: slice.from.right.toward(slice.to.right, share),
+  }
+}

@@ -1,0 +1,45 @@
+// The field for the maker's words, and the queue of those that aren't printed yet.
+import icons { Icon }
+import ./scene
+import ./studio
+import ./words
+
+pub view WordsField() {
+  <section class="words">
+    <label for="words">"Your words"</label>
+    <textarea
+      id="words"
+      dir="auto"
+      spellcheck="false"
+      placeholder="Paste a poem, a rant or the lunch order. Each line becomes a ticket."
+      value={studio.poster.text}
+      on.input={studio.set_text(value)}
+    ></textarea>
+  </section>
+}
+
+pub view Queue() {
+  live queue = scene.layout.queue
+  live printed = scene.layout.printed.size
+  live total = @printed + @queue.size
+
+  <section class="printer" class.waiting={not @queue.is_empty()} aria-labelledby="queue-title">
+    <header>
+      <h2 id="queue-title"><Icon name={icons.printer}/>"Print queue"</h2>
+      <p id="tally">"{@printed.with_commas()} of {@total.with_noun("word", "words")} printed"</p>
+    </header>
+    <div class="slip">
+      if @queue.first() is some(next) {
+        <p class="advice">"Draw more tape, or make it narrower, to print:"</p>
+        <p id="queue" dir="auto" tabindex="0">
+          <mark>{next.text()}</mark>
+          {words.join(@queue)[next.text().size..]}
+        </p>
+      } else if @total == 0 {
+        <p class="advice">"There's nothing to print. Type or paste some words."</p>
+      } else {
+        <p class="advice"><strong>"Order up!"</strong>" Every word is on the tape."</p>
+      }
+    </div>
+  </section>
+}

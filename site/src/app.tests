@@ -58,3 +58,12 @@ test "with no words, the tape is blank and the queue asks for some" {
   expect printed(tab) == ""
     and tab.is_visible("There's nothing to print. Type or paste some words.")
 }
+
+test "each line is a numbered ticket, on paper of its own color" {
+  tab = open_tab("/")
+  tab.type("Your words", "two teas\n\npie\nan extraordinarily long order")
+  draw(tab, [(100, 100), (440, 100)])
+  expect tab.texts(css(".stub")) == ["01", "02"]
+  expect tab.count(css(".face[fill='#ffeb99']")) > 0
+  expect queued(tab) == "an extraordinarily long order"
+}

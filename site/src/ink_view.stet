@@ -2,6 +2,7 @@
 import ./lettering { Glyph }
 import ./scene
 import ./themes { Theme }
+import ./tickets { Ticket }
 
 const typeface = "Menlo, 'DejaVu Sans Mono', Consolas, 'Liberation Mono', monospace"
 
@@ -17,6 +18,10 @@ pub view Ink(theme: Theme) {
     for printed in scene.layout.printed key printed.start {
       <g class="word"><Glyphs glyphs={lettering.glyphs(printed, scene.tape)}/></g>
     }
+    for ticket in scene.tickets {
+      <Stub ticket={ticket} theme={theme}/>
+      <SmallPrint ticket={ticket}/>
+    }
   </g>
 }
 
@@ -24,4 +29,25 @@ view Glyphs(glyphs: [Glyph]) {
   for i, glyph in glyphs key i {
     <text transform={glyph.transform()} y="0.33em">{glyph.letter}</text>
   }
+}
+
+view Stub(ticket: Ticket, theme: Theme) {
+  <g class="stub" fill={theme.stock_of(ticket.number).face} font-size="0.62em">
+    <path
+      d={ticket.perforation(scene.tape)}
+      stroke={theme.ink}
+      stroke-width="1.4"
+      stroke-opacity="0.6"
+      stroke-dasharray="3 3"
+    />
+    <path d={ticket.tag(scene.tape)} fill={theme.accent}/>
+    <Glyphs glyphs={[ticket.label(scene.tape)]}/>
+  </g>
+}
+
+view SmallPrint(ticket: Ticket) {
+  <g class="small-print" font-size="0.31em" fill-opacity="0.62">
+    <Glyphs glyphs={ticket.heading_glyphs(scene.tape)}/>
+    <path d={ticket.barcode(scene.tape)}/>
+  </g>
 }

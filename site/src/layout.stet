@@ -13,7 +13,7 @@ pub const stub_slices = 11
 // A printed word takes the slices from `start` up to `end`, with its stub if it has one.
 pub data Printed { word: Word, start: Int, end: Int }
 
-pub data Layout { printed: List<Printed>, queue: List<Word> }
+pub data Layout { printed: List<Printed>, queue: List<Word>, room: List<Bool> }
 
 pub fn compose(words: [Word], tape: [Slice], sheet: Bounds) -> Layout {
   // Every word is printed or queued, once and in order.
@@ -36,12 +36,13 @@ pub fn compose(words: [Word], tape: [Slice], sheet: Bounds) -> Layout {
   }
 
   needs = words.map(need_of)
-  starts = typeset.place(needs, room.find(tape, sheet))
+  readable = room.find(tape, sheet)
+  starts = typeset.place(needs, readable)
   printed = List.filled_by(starts.size, i => {
     Printed { word: words[i], start: starts[i], end: starts[i] + needs[i].width }
   })
 
-  Layout { printed, queue: words[starts.size..] }
+  Layout { printed, queue: words[starts.size..], room: readable }
 }
 
 fn need_of(word: Word) -> Need {

@@ -17,12 +17,16 @@ pub fn glyphs(printed: Printed, tape: [Slice]) -> List<Glyph> {
   var found = List<Glyph>(), at = printed.first_letter()
   for letter in printed.word.letters {
     slices = columns_of(letter) * slices_per_column
-    rib = rib_at(tape, F64(at) + F64(slices) / 2.0)
-    found.push(Glyph { letter, middle: rib.at(0.0), degrees: rib.forward().degrees() })
+    found.push(glyph_at(letter, tape, F64(at) + F64(slices) / 2.0))
     at += slices
   }
 
   found
+}
+
+pub fn glyph_at(letter: Str, tape: [Slice], position: F64, share: F64 = 0.0) -> Glyph {
+  rib = rib_at(tape, position)
+  Glyph { letter, middle: rib.at(share), degrees: rib.forward().degrees() }
 }
 
 // The line across the tape at `position`, which counts slices and parts of one.

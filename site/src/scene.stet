@@ -1,9 +1,11 @@
 // What's on the sheet at this moment, which includes a stroke that's still being drawn.
 import ./layout { compose }
+import ./paper
 import ./pen
 import ./poster { Point }
 import ./studio
 import ./tape { Slice, lay }
+import ./tickets { tickets_of }
 import ./words { letters_of, split }
 
 // These are apart so that, while someone draws, only their newest stroke is laid again.
@@ -14,7 +16,7 @@ pub live tape = @finished_tape + tape_along(pen.stroke)
 live words = split(letters_of(studio.poster.text))
 pub live layout = compose(@words, @tape, studio.poster.sheet())
 
-pub live ticket_starts =
-  @layout.printed.filter(it => it.word.after == :new_ticket).map(it => it.start)
+pub live tickets = tickets_of(@layout)
+pub live pieces = paper.pieces(@tape, @tickets.map(ticket => ticket.start))
 
 fn tape_along(stroke: [Point]) -> List<Slice> { lay(stroke.map(point => point.vector()), @width) }

@@ -1,6 +1,5 @@
 // The poster itself, which is also what people draw on.
 import ./ink_view { Ink }
-import ./paper
 import ./paper_view { PaperPiece }
 import ./pen
 import ./quad { Bounds }
@@ -25,7 +24,7 @@ pub view Sheet() {
     on.pointercancel={pen.lift(event)}
   >
     <Tiles sheet={@sheet} theme={@theme}/>
-    for piece in paper.pieces(scene.tape, scene.ticket_starts) {
+    for piece in scene.pieces {
       <PaperPiece piece={piece} theme={@theme}/>
     }
     <Ink theme={@theme}/>

@@ -17,9 +17,9 @@
 .studio {
   display: grid;
   grid-template:
-    "masthead stage" auto
-    "words    stage" minmax(9rem, 3fr)
-    "queue    stage" minmax(8rem, 2fr)
+    "masthead bench" auto
+    "words    bench" minmax(9rem, 3fr)
+    "queue    bench" minmax(8rem, 2fr)
     / 21rem minmax(0, 1fr);
   gap: 1rem 1.75rem;
   height: 100dvh;
@@ -63,6 +63,17 @@ h1, h2, p { margin: 0 }
   display: flex;
   flex-direction: column;
   gap: 0.4rem;
+}
+
+.words header {
+  display: flex;
+  align-items: center;
+  gap: 0.3rem;
+}
+
+.words label {
+  margin-inline-end: auto;
+  font-weight: 600;
 }
 
 .words textarea {
@@ -148,8 +159,21 @@ h1, h2, p { margin: 0 }
 
 /* The poster */
 
+.bench {
+  grid-area: bench;
+  display: flex;
+  flex-direction: column;
+  gap: 0.75rem;
+}
+
+.toolbar {
+  display: flex;
+  flex-wrap: wrap;
+  gap: 0.4rem;
+}
+
 .stage {
-  grid-area: stage;
+  flex: 1;
   container-type: size;
   position: relative;
   display: grid;

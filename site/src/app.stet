@@ -1,5 +1,6 @@
 import ./pen
 import ./sheet_view { Sheet }
+import ./toolbar_view { Toolbar }
 import ./words_view { Queue, WordsField }
 
 view Page() {
@@ -11,7 +12,10 @@ view Page() {
       </p>
     </header>
     <WordsField/>
-    <div class="stage"><Sheet/></div>
+    <div class="bench">
+      <Toolbar/>
+      <div class="stage"><Sheet/></div>
+    </div>
     <Queue/>
   </main>
 }

@@ -1,5 +1,7 @@
 import test_tabs { BrowserTab, css, open_tab }
-import ./gestures { draw, printed, queued, start_drawing }
+import ./gestures { draw, open_with, printed, queued, start_drawing }
+import ./patterns { Pattern }
+import ./samples { Sample }
 
 with test_tabs
 
@@ -9,8 +11,7 @@ fn first_letter(tab: BrowserTab, word: Int) -> Text {
 }
 
 test "words wait in the queue until there's tape for them" {
-  tab = open_tab("/")
-  tab.type("Your words", "two eggs on rye")
+  tab = open_with("two eggs on rye")
   expect (printed(tab), queued(tab)) == ("", "two eggs on rye")
 
   draw(tab, [(100, 100), (320, 100)])
@@ -24,8 +25,7 @@ test "words wait in the queue until there's tape for them" {
 
 // The tape's first whole slice is at x = 109. A stub is 55 long, and a letter or a space is 15.
 test "a word moves along as soon as it's covered, and the one before it stays" {
-  tab = open_tab("/")
-  tab.type("Your words", "two eggs on rye with butter")
+  tab = open_with("two eggs on rye with butter")
   draw(tab, [(100, 100), (601, 100)])
   expect first_letter(tab, 1) == "translate(171.5 100.0) rotate(0.0)"
   expect first_letter(tab, 2) == "translate(231.5 100.0) rotate(0.0)"
@@ -37,33 +37,45 @@ test "a word moves along as soon as it's covered, and the one before it stays" {
 }
 
 test "a word that would cross a fold skips the blank back, and is printed whole after it" {
-  tab = open_tab("/")
-  tab.type("Your words", "one cheeseburger")
+  tab = open_with("one cheeseburger")
   draw(tab, [(100, 100), (400, 100), (400, 300), (800, 300)])
   expect printed(tab) == "one cheeseburger"
   expect first_letter(tab, 2) == "translate(446.5 300.0) rotate(0.0)"
 }
 
 test "letters turn with the tape" {
-  tab = open_tab("/")
-  tab.type("Your words", "soup")
+  tab = open_with("soup")
   draw(tab, [(100, 100), (100, 400)])
   expect first_letter(tab, 1) == "translate(100.0 171.5) rotate(90.0)"
 }
 
 test "with no words, the tape is blank and the queue asks for some" {
-  tab = open_tab("/")
-  tab.type("Your words", " \n ")
+  tab = open_with(" \n ")
   draw(tab, [(100, 100), (400, 100)])
   expect printed(tab) == ""
     and tab.is_visible("There's nothing to print. Type or paste some words.")
 }
 
 test "each line is a numbered ticket, on paper of its own color" {
-  tab = open_tab("/")
-  tab.type("Your words", "two teas\n\npie\nan extraordinarily long order")
+  tab = open_with("two teas\n\npie\nan extraordinarily long order")
   draw(tab, [(100, 100), (440, 100)])
   expect tab.texts(css(".stub")) == ["01", "02"]
   expect tab.count(css(".face[fill='#ffeb99']")) > 0
   expect queued(tab) == "an extraordinarily long order"
+}
+
+test "the page opens on a finished poster" {
+  tab = open_tab("/")
+  expect printed(tab) == Sample.lunch.text.replace("\n", " ") and queued(tab) == ""
+}
+
+test "whatever is drawn, the poster and then the queue read as the whole text" {
+  text = [Sample.rant.text, Sample.poem.text].join("\n").replace("\n", " ").repeat(2)
+  tab = open_with(text)
+  for pattern in Pattern.all {
+    tab.click("Draw for me")
+    tab.click(pattern.label)
+    expect printed(tab).size > 100
+    expect "{printed(tab)} {queued(tab)}" == text
+  }
 }

@@ -1,5 +1,13 @@
 // Steps that the page tests share. Positions are in the poster's own units.
-import test_tabs { BrowserTab, css }
+import test_tabs { BrowserTab, css, open_tab }
+
+// Opens the page with these words, and no tape.
+pub fn open_with(text: Str) -> BrowserTab {
+  tab = open_tab("/")
+  tab.click("Clear tape")
+  tab.type("Your words", text)
+  tab
+}
 
 pub fn point_at(tab: BrowserTab, x: Int, y: Int) { tab.point_at(css("#poster"), F64(x), F64(y)) }
 

@@ -31,6 +31,6 @@ pub fn abandon() {
 }
 
 fn point_of(event: PointerEvent) -> Point {
-  scale = F64(studio.poster.sheet().right) / max(event.width, 1.0)
-  studio.poster.point_near(Vector { x: event.x, y: event.y } * scale)
+  on_screen = Vector { x: event.width, y: event.height }
+  studio.poster.point_stretched_from(on_screen, Vector { x: event.x, y: event.y })
 }

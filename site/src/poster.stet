@@ -36,11 +36,12 @@ pub fn Poster.sheet(self) -> Bounds {
   Bounds { left: 0, top: 0, right: long_side, bottom: short_side }
 }
 
-// The nearest point to `position` that a stroke can reach.
-pub fn Poster.point_near(self, position: Vector) -> Point {
+// Where a position in a box of some other size falls, once that box is stretched over the sheet.
+pub fn Poster.point_stretched_from(self, size: Vector, position: Vector) -> Point {
+  (width, height) = (@sheet().right, @sheet().bottom)
   Point {
-    x: position.x.round().to_int_clamped(-bleed, @sheet().right + bleed),
-    y: position.y.round().to_int_clamped(-bleed, @sheet().bottom + bleed),
+    x: (position.x * F64(width) / size.x).round().to_int_clamped(-bleed, width + bleed),
+    y: (position.y * F64(height) / size.y).round().to_int_clamped(-bleed, height + bleed),
   }
 }
 

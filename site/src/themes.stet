@@ -4,12 +4,11 @@ pub table Stock | face: Literal | back: Literal {
   pink          | "#ffd6d9"     | "#dcabb1"
   mint          | "#d5f0dc"     | "#a8c8b2"
   sky           | "#d6e9fb"     | "#a9c0d8"
-  manila        | "#f6e3c3"     | "#d1ba95"
 }
 
 pub table Theme | label: Str | ground: Literal | ink: Literal | accent: Literal
     | stocks: [Stock; 3] {
-  tomato   | "Tomato"   | "#d6402b" | "#241c1a" | "#c42b1c" | [:white, :canary, :manila]
+  tomato   | "Tomato"   | "#d6402b" | "#241c1a" | "#c42b1c" | [:white, :canary, :sky]
   midnight | "Midnight" | "#1b2946" | "#1a1f33" | "#c62f3e" | [:white, :canary, :pink]
   mustard  | "Mustard"  | "#e8a914" | "#1f2a5c" | "#c2352a" | [:white, :sky, :pink]
   pickle   | "Pickle"   | "#1f6150" | "#17241f" | "#bd3326" | [:white, :mint, :canary]

@@ -1,12 +1,19 @@
 // The field for the maker's words, and the queue of those that aren't printed yet.
 import icons { Icon }
+import ./samples { Sample }
 import ./scene
 import ./studio
 import ./words
 
 pub view WordsField() {
   <section class="words">
-    <label for="words">"Your words"</label>
+    <header>
+      <label for="words">"Your words"</label>
+      <span class="muted">"Try"</span>
+      for sample in Sample.all {
+        <button class="small" on.click={studio.set_text(sample.text)}>{sample.label}</button>
+      }
+    </header>
     <textarea
       id="words"
       dir="auto"

@@ -1,7 +1,10 @@
 import ./pen
+import ./replay
 import ./sheet_view { Sheet }
 import ./toolbar_view { Toolbar }
 import ./words_view { Queue, WordsField }
+
+task greet { replay.autoplay() }
 
 view Page() {
   <main class="studio dark" on.keydown.escape={pen.abandon()}>

@@ -1,5 +1,5 @@
 import test_tabs { BrowserTab, css, open_tab }
-import ./gestures { draw, open_with, printed, queued, start_drawing }
+import ./gestures { draw, open_still, open_with, printed, queued, start_drawing }
 import ./patterns { Pattern }
 import ./samples { Sample }
 
@@ -65,7 +65,7 @@ test "each line is a numbered ticket, on paper of its own color" {
 }
 
 test "the page opens on a finished poster" {
-  tab = open_tab("/")
+  tab = open_still()
   expect printed(tab) == Sample.lunch.text.replace("\n", " ") and queued(tab) == ""
 }
 

@@ -1,9 +1,17 @@
 // Steps that the page tests share. Positions are in the poster's own units.
-import test_tabs { BrowserTab, css, open_tab }
+import test_tabs { BrowserTab, css, open_blank_tab }
+
+// Opens the page for someone who wants less motion, so the tape is there at once.
+pub fn open_still() -> BrowserTab {
+  tab = open_blank_tab()
+  tab.set_reduced_motion(true)
+  tab.visit("/")
+  tab
+}
 
 // Opens the page with these words, and no tape.
 pub fn open_with(text: Str) -> BrowserTab {
-  tab = open_tab("/")
+  tab = open_still()
   tab.click("Clear tape")
   tab.type("Your words", text)
   tab

@@ -1,6 +1,7 @@
 // Follows the pointer while it draws. A stroke joins the poster only when it's finished.
 import ./geometry { Vector }
 import ./poster { Point, Stroke, moves_on }
+import ./replay
 import ./studio
 
 pub var stroke: Stroke = []
@@ -10,6 +11,7 @@ var pointer: Int? = none
 
 pub fn press(event: PointerEvent) {
   if event.button != 0 or (@pointer else event.id) != event.id { return }
+  replay.finish()
   @pointer = event.id
   @stroke = [point_of(event)]
 }

@@ -3,6 +3,7 @@ import ./layout { compose }
 import ./paper
 import ./pen
 import ./poster { Point }
+import ./replay
 import ./studio
 import ./tape { Slice, lay }
 import ./tickets { tickets_of }
@@ -10,7 +11,7 @@ import ./words { letters_of, split }
 
 // These are apart so that, while someone draws, only their newest stroke is laid again.
 pub live width = F64(studio.poster.tape_width)
-live finished_tape = studio.poster.strokes.flat_map(stroke => tape_along(stroke))
+live finished_tape = replay.strokes.flat_map(stroke => tape_along(stroke))
 pub live tape = @finished_tape + tape_along(pen.stroke)
 
 live words = split(letters_of(studio.poster.text))

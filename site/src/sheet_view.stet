@@ -2,7 +2,9 @@
 import ./ink_view { Ink }
 import ./paper_view { PaperPiece }
 import ./pen
+import ./printer_view { Printer }
 import ./quad { Bounds }
+import ./replay
 import ./scene
 import ./studio
 import ./themes { Theme }
@@ -28,8 +30,11 @@ pub view Sheet() {
       <PaperPiece piece={piece} theme={@theme}/>
     }
     <Ink theme={@theme}/>
+    if replay.play.running or studio.poster.is_worth_laying(pen.stroke) { <Printer/> }
   </svg>
-  if scene.tape.is_empty() { <p class="invitation">"Drag here to pull out some tape"</p> }
+  if scene.tape.is_empty() and studio.poster.strokes.is_empty() {
+    <p class="invitation">"Drag here to pull out some tape"</p>
+  }
 }
 
 // The tape lies on a tiled kitchen counter.

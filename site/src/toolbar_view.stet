@@ -2,7 +2,13 @@
 import icons { Icon }
 import widgets/menus { Menu, MenuItem }
 import ./patterns { Pattern }
+import ./replay
 import ./studio
+
+fn draw(pattern: Pattern) {
+  studio.use_pattern(pattern)
+  replay.autoplay()
+}
 
 pub view Toolbar() {
   <div class="toolbar">
@@ -12,8 +18,11 @@ pub view Toolbar() {
     <Menu>
       view label() { <Icon name={icons.wand_sparkles}/>"Draw for me" }
       for pattern in Pattern.all {
-        <MenuItem on.click={studio.use_pattern(pattern)}>{pattern.label}</MenuItem>
+        <MenuItem on.click={draw(pattern)}>{pattern.label}</MenuItem>
       }
     </Menu>
+    <button disabled={studio.poster.strokes.is_empty()} on.click={replay.play()}>
+      <Icon name={icons.play}/>"Replay"
+    </button>
   </div>
 }

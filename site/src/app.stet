@@ -1,4 +1,4 @@
-import ./pen
+import ./keys
 import ./replay
 import ./sheet_view { Sheet }
 import ./toolbar_view { Toolbar }
@@ -7,7 +7,7 @@ import ./words_view { Queue, WordsField }
 task greet { replay.autoplay() }
 
 view Page() {
-  <main class="studio dark" on.keydown.escape={pen.abandon()}>
+  <main class="studio dark" on.keydown={keys.press(event)}>
     <header class="masthead">
       <h1>"The Endless " <span>"Order Ticket"</span></h1>
       <p>

@@ -13,7 +13,8 @@ pub fn open_still() -> BrowserTab {
 pub fn open_with(text: Str) -> BrowserTab {
   tab = open_still()
   tab.click("Clear tape")
-  tab.type("Your words", text)
+  tab.type("Your words", "")
+  tab.paste("Your words", text)
   tab
 }
 

@@ -1,4 +1,5 @@
 // A poster as its maker left it. Everything that's shown is worked out from this.
+import json { Json }
 import ./geometry { Vector }
 import ./quad { Bounds }
 import ./themes { Theme }
@@ -14,6 +15,7 @@ const shortest_move = 4.0
 
 pub type Coordinate = Int where -bleed <= it <= long_side + bleed
 pub data Point { x: Coordinate, y: Coordinate }
+pub Point is Json
 pub type Stroke = List<Point>
 
 pub fn Point.vector(self) -> Vector { Vector { x: F64(@x), y: F64(@y) } }
@@ -31,6 +33,8 @@ pub data Poster {
   tape_width: TapeWidth = 60,
   theme: Theme = :tomato,
 }
+
+pub Poster is Json
 
 pub fn Poster.sheet(self) -> Bounds {
   Bounds { left: 0, top: 0, right: long_side, bottom: short_side }

@@ -1,16 +1,57 @@
-// The poster that's being made, and each way of changing it.
+// The poster that's being made, and each way of changing it. Every change is saved, and can be
+// undone.
+import storage
+import extra/undo { History }
 import ./patterns { Pattern }
 import ./poster { Poster, Stroke }
 import ./samples { Sample }
 
 const welcome = Poster { text: Sample.lunch.text, strokes: Pattern.tangle.strokes(Poster {}) }
 
-pub var poster = welcome
+// Many small changes in a row, which are undone together.
+type Burst = typing
 
-pub fn add_stroke(take stroke: Stroke) { @poster.strokes.push(stroke) }
-pub fn set_text(text: Str) { @poster.text = text }
-pub fn clear_tape() { @poster.strokes.clear() }
+live saved = storage.slot("poster", welcome, on.outside_change: forget_history())
+pub live poster = @saved.value
+
+pub var history = History<Poster>.new(max_steps: 200)
+var burst: Burst? = none
+
+pub fn type_text(text: Str) { change_to(Poster { ..@poster, text }, part_of: :typing) }
+pub fn use_sample(sample: Sample) { change_to(Poster { ..@poster, text: sample.text }) }
+
+pub fn add_stroke(stroke: Stroke) { set_strokes(@poster.strokes + [stroke]) }
+pub fn clear_tape() { set_strokes([]) }
 
 pub fn use_pattern(pattern: Pattern) {
-  @poster.strokes = pattern.strokes(@poster, seed: u64(Random.below(1_000_000)))
+  set_strokes(pattern.strokes(@poster, seed: u64(Random.below(1_000_000))))
+}
+
+fn set_strokes(take strokes: List<Stroke>) { change_to(Poster { ..@poster, strokes }) }
+
+fn change_to(changed: Poster, part_of: Burst? = none) {
+  if changed == @poster { return }
+  if part_of is none or part_of != @burst { @history.record(@poster) }
+  @burst = part_of
+  @saved.set(changed)
+}
+
+pub fn end_burst() { @burst = none }
+
+pub fn undo() {
+  var earlier = copy @poster
+  if @history.undo(edit earlier) { @saved.set(earlier) }
+  end_burst()
+}
+
+pub fn redo() {
+  var later = copy @poster
+  if @history.redo(edit later) { @saved.set(later) }
+  end_burst()
+}
+
+// Once another tab has changed the poster, Undo here would erase that tab's work.
+fn forget_history() {
+  @history.clear()
+  end_burst()
 }

@@ -1,3 +1,6 @@
+import json { Json }
+
+// A color of paper.
 pub table Stock | face: Literal | back: Literal {
   white         | "#fffdf7"     | "#d8d2c6"
   canary        | "#ffeb99"     | "#dbc472"
@@ -14,6 +17,8 @@ pub table Theme | label: Str | ground: Literal | ink: Literal | accent: Literal
   pickle   | "Pickle"   | "#1f6150" | "#17241f" | "#bd3326" | [:white, :mint, :canary]
   griddle  | "Griddle"  | "#2c2a29" | "#161413" | "#cc2a1e" | [:white, :white, :white]
 }
+
+pub Theme is Json
 
 // Tickets are numbered from 1, and the paper before the first is of the same stock.
 pub fn Theme.stock_of(self, ticket: Int) -> Stock { @stocks[max(ticket - 1, 0) % 3] }

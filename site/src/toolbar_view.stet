@@ -21,8 +21,14 @@ pub view Toolbar() {
         <MenuItem on.click={draw(pattern)}>{pattern.label}</MenuItem>
       }
     </Menu>
-    <button disabled={studio.poster.strokes.is_empty()} on.click={replay.play()}>
+    <button class="ghost" disabled={studio.poster.strokes.is_empty()} on.click={replay.play()}>
       <Icon name={icons.play}/>"Replay"
+    </button>
+    <button class="ghost" disabled={not studio.history.can_undo()} on.click={studio.undo()}>
+      <Icon name={icons.undo_2}/>"Undo"
+    </button>
+    <button class="ghost" disabled={not studio.history.can_redo()} on.click={studio.redo()}>
+      <Icon name={icons.redo_2}/>"Redo"
     </button>
   </div>
 }

@@ -11,7 +11,7 @@ pub view WordsField() {
       <label for="words">"Your words"</label>
       <span class="muted">"Try"</span>
       for sample in Sample.all {
-        <button class="small" on.click={studio.set_text(sample.text)}>{sample.label}</button>
+        <button class="small" on.click={studio.use_sample(sample)}>{sample.label}</button>
       }
     </header>
     <textarea
@@ -20,7 +20,8 @@ pub view WordsField() {
       spellcheck="false"
       placeholder="Paste a poem, a rant or the lunch order. Each line becomes a ticket."
       value={studio.poster.text}
-      on.input={studio.set_text(value)}
+      on.input={studio.type_text(value)}
+      on.blur={studio.end_burst()}
     ></textarea>
   </section>
 }

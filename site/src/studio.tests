@@ -1,0 +1,82 @@
+import test_tabs { css }
+import ./gestures { draw, open_still, open_with, printed, start_drawing }
+
+with test_tabs
+
+const first_strip: List<(Int, Int)> = [(100, 100), (240, 100)]
+const second_strip: List<(Int, Int)> = [(100, 300), (240, 300)]
+
+test "Undo and Redo go a stroke at a time, and Undo brings back cleared tape" {
+  tab = open_with("two eggs")
+  draw(tab, first_strip)
+  draw(tab, second_strip)
+  tab.click("Undo")
+  expect printed(tab) == "two"
+  tab.click("Redo")
+  expect printed(tab) == "two eggs" and tab.is_disabled("Redo")
+  tab.click("Clear tape")
+  expect printed(tab) == "" and tab.is_visible("Drag here to pull out some tape")
+  tab.click("Undo")
+  expect printed(tab) == "two eggs"
+}
+
+test "the keys undo a stroke that was drawn straight after typing" {
+  tab = open_with("two eggs")
+  draw(tab, first_strip)
+  tab.press("ctrl+z")
+  expect printed(tab) == "" and tab.value("Your words") == "two eggs"
+  tab.press("ctrl+shift+z")
+  expect printed(tab) == "two"
+}
+
+test "Undo in the middle of a stroke drops only that stroke" {
+  tab = open_with("two eggs")
+  draw(tab, first_strip)
+  start_drawing(tab, second_strip)
+  tab.press("ctrl+z")
+  tab.pointer_up()
+  expect printed(tab) == "two"
+}
+
+test "Undo brings back words that a sample replaced, and takes back typing all at once" {
+  tab = open_still()
+  tab.type("Your words", "my own")
+  tab.click("Poem")
+  expect tab.value("Your words") == Sample.poem.text
+  tab.click("Undo")
+  expect printed(tab) == "my own"
+  tab.click("Undo")
+  expect tab.value("Your words") == Sample.lunch.text and tab.is_disabled("Undo")
+}
+
+test "the poster outlasts a reload" {
+  tab = open_with("two eggs")
+  draw(tab, first_strip)
+  tab.reload()
+  expect printed(tab) == "two" and tab.value("Your words") == "two eggs"
+}
+
+test "strokes that are drawn in two tabs at once are both kept" {
+  tab = open_with("two eggs")
+  other = open_still()
+  start_drawing(tab, second_strip)
+  draw(other, first_strip)
+  tab.pointer_up()
+  expect printed(tab) == "two eggs" and printed(other) == "two eggs"
+  expect other.is_disabled("Undo")
+}
+
+test "drawing goes on when the browser's storage is full" {
+  tab = open_with("two eggs")
+  tab.set_storage_full(true)
+  draw(tab, first_strip)
+  draw(tab, second_strip)
+  expect printed(tab) == "two eggs"
+}
+
+test "a saved poster that makes no sense is replaced by the opening one" {
+  tab = open_still()
+  tab.store(:local, "poster", `{"text": "a", "tape_width": 0}`)
+  tab.reload()
+  expect tab.value("Your words") == Sample.lunch.text
+}

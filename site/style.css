@@ -180,8 +180,12 @@ h1, h2, p { margin: 0 }
   place-items: center;
 }
 
+.shape-wide { --aspect: 4 / 3 }
+.shape-square { --aspect: 1 }
+.shape-tall { --aspect: 3 / 4 }
+
 #poster {
-  width: min(100cqw, 100cqh * 4 / 3);
+  width: min(100cqw, 100cqh * var(--aspect));
   border-radius: 3px;
   box-shadow: 0 10px 40px #0008;
   cursor: crosshair;
@@ -210,3 +214,39 @@ h1, h2, p { margin: 0 }
 @keyframes dry {
   from { fill: #f0321a }
 }
+
+/* The controls below the poster */
+
+.style-controls {
+  display: flex;
+  flex-wrap: wrap;
+  align-items: center;
+  justify-content: center;
+  gap: 0.6rem 1.1rem;
+  font-size: 0.8rem;
+}
+
+.style-controls label {
+  font-size: inherit;
+  white-space: nowrap;
+}
+
+.swatches, .width {
+  display: flex;
+  align-items: center;
+  gap: 0.4rem;
+}
+
+.swatches button {
+  width: 1.5rem;
+  height: 1.5rem;
+  min-width: 0;
+  min-height: 0;
+  padding: 0;
+  border: 1px solid #fff5;
+  border-radius: 50%;
+}
+
+.swatches button[aria-pressed="true"] { box-shadow: 0 0 0 2px var(--background), 0 0 0 4px var(--paper) }
+
+.width input { width: 6rem }

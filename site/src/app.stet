@@ -1,6 +1,10 @@
+import widgets/toasts { ToastList }
+import widgets/tooltips { Tooltips }
 import ./keys
 import ./replay
 import ./sheet_view { Sheet }
+import ./studio
+import ./style_view { StyleControls }
 import ./toolbar_view { Toolbar }
 import ./words_view { Queue, WordsField }
 
@@ -17,8 +21,11 @@ view Page() {
     <WordsField/>
     <div class="bench">
       <Toolbar/>
-      <div class="stage"><Sheet/></div>
+      <div class="stage shape-{studio.poster.shape.name}"><Sheet/></div>
+      <StyleControls/>
     </div>
     <Queue/>
+    <ToastList/>
+    <Tooltips/>
   </main>
 }

@@ -1,14 +1,9 @@
 import test_tabs { BrowserTab, css, open_tab }
-import ./gestures { draw, open_still, open_with, printed, queued, start_drawing }
+import ./gestures { draw, first_letter, open_still, open_with, printed, queued, start_drawing }
 import ./patterns { Pattern }
 import ./samples { Sample }
 
 with test_tabs
-
-// The word's number counts from 1.
-fn first_letter(tab: BrowserTab, word: Int) -> Text {
-  tab.attribute(css(".word:nth-of-type({word}) text:first-of-type"), "transform") else ""
-}
 
 test "words wait in the queue until there's tape for them" {
   tab = open_with("two eggs on rye")

@@ -3,7 +3,7 @@ pub data Vector { x: F64 = 0.0, y: F64 = 0.0 }
 pub Vector is vector
 
 pub fn Vector.length(self) -> F64 { @along(self).sqrt() }
-pub fn Vector.degrees(self) -> F64 { @y.atan2(@x).to_degrees() }
+pub fn Vector.degrees(self) -> F64 { @y.atan2(@x).to_degrees().floor_mod(360.0) }
 
 // The dot product, which is how far this goes along `direction` if that has a length of 1.
 pub fn Vector.along(self, direction: Vector) -> F64 { @x * direction.x + @y * direction.y }

@@ -39,3 +39,8 @@ pub fn printed(tab: BrowserTab) -> Text {
 }
 
 pub fn queued(tab: BrowserTab) -> Text { tab.texts(css("#queue")).join("") }
+
+// The word's number counts from 1.
+pub fn first_letter(tab: BrowserTab, word: Int) -> Text {
+  tab.attribute(css(".word:nth-of-type({word}) text:first-of-type"), "transform") else ""
+}

@@ -1,6 +1,8 @@
 // Paints what's printed on the paper.
+import ./layout { Printed }
 import ./lettering { Glyph }
 import ./scene
+import ./studio
 import ./themes { Theme }
 import ./tickets { Ticket }
 
@@ -16,13 +18,18 @@ pub view Ink(theme: Theme) {
   >
     // A word that moves gets a new key, and so is printed afresh.
     for printed in scene.layout.printed key printed.start {
-      <g class="word"><Glyphs glyphs={lettering.glyphs(printed, scene.tape)}/></g>
+      <g class="word"><Glyphs glyphs={glyphs_of(printed)}/></g>
     }
     for ticket in scene.tickets {
       <Stub ticket={ticket} theme={theme}/>
-      <SmallPrint ticket={ticket}/>
+      if studio.poster.has_small_print { <SmallPrint ticket={ticket}/> }
     }
   </g>
+}
+
+fn glyphs_of(printed: Printed) -> List<Glyph> {
+  glyphs = lettering.glyphs(printed, scene.tape)
+  if studio.poster.has_upright_words { lettering.upright(glyphs) } else { glyphs }
 }
 
 view Glyphs(glyphs: [Glyph]) {
@@ -41,7 +48,8 @@ view Stub(ticket: Ticket, theme: Theme) {
       stroke-dasharray="3 3"
     />
     <path d={ticket.tag(scene.tape)} fill={theme.accent}/>
-    <Glyphs glyphs={[ticket.label(scene.tape)]}/>
+    // A number is always upright, or 06 could be read as 90.
+    <Glyphs glyphs={lettering.upright([ticket.label(scene.tape)])}/>
   </g>
 }
 

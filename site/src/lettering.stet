@@ -24,6 +24,21 @@ pub fn glyphs(printed: Printed, tape: [Slice]) -> List<Glyph> {
   found
 }
 
+// Turns a word half way round on its own slices, if it would otherwise be upside down.
+pub fn upright(word: [Glyph]) -> List<Glyph> {
+  if not word[word.size / 2].is_upside_down() { return word }
+  List.filled_by(word.size, i => Glyph {
+    ..word[word.size - 1 - i].turned(),
+    letter: word[i].letter,
+  })
+}
+
+fn Glyph.is_upside_down(self) -> Bool { 100.0 < @degrees < 260.0 }
+
+fn Glyph.turned(self) -> Glyph {
+  Glyph { ..self, degrees: (@degrees + 180.0).floor_mod(360.0) }
+}
+
 pub fn glyph_at(letter: Str, tape: [Slice], position: F64, share: F64 = 0.0) -> Glyph {
   rib = rib_at(tape, position)
   Glyph { letter, middle: rib.at(share), degrees: rib.forward().degrees() }

@@ -2,7 +2,7 @@
 import math { pi, tau }
 import random
 import ./geometry { Vector }
-import ./poster { Poster, Stroke }
+import ./poster { Shape, Stroke }
 
 // Patterns are designed on a sheet of this size, and then stretched to fit the poster's.
 const design = Vector { x: 1200.0, y: 900.0 }
@@ -18,7 +18,7 @@ pub table Pattern | label: Str {
 }
 
 // Only a surprise depends on the seed.
-pub fn Pattern.strokes(self, poster: Poster, seed: u64 = 0) -> List<Stroke> {
+pub fn Pattern.strokes(self, shape: Shape, seed: u64 = 0) -> List<Stroke> {
   lines: List<List<Vector>> = match self {
     :tangle => [tangle.flat_map(leg => curve_through(leg))]
     :loops => [loops(235.0), loops(665.0)]
@@ -28,7 +28,7 @@ pub fn Pattern.strokes(self, poster: Poster, seed: u64 = 0) -> List<Stroke> {
     :surprise => [surprise(seed)]
   }
 
-  lines.map(line => line.map(position => poster.point_stretched_from(design, position)))
+  lines.map(line => line.map(position => shape.point_stretched_from(design, position)))
 }
 
 // The tape folds where one of these legs meets the next.

@@ -34,5 +34,5 @@ pub fn abandon() {
 
 fn point_of(event: PointerEvent) -> Point {
   on_screen = Vector { x: event.width, y: event.height }
-  studio.poster.point_stretched_from(on_screen, Vector { x: event.x, y: event.y })
+  studio.poster.shape.point_stretched_from(on_screen, Vector { x: event.x, y: event.y })
 }

@@ -2,10 +2,18 @@
 import json { Json }
 import ./geometry { Vector }
 import ./quad { Bounds }
+import ./tape { Slice, lay }
 import ./themes { Theme }
 
 const long_side = 1200
-const short_side = 900
+
+pub table Shape | label: Str | width: Int | height: Int {
+  wide          | "Wide"     | long_side  | 900
+  square        | "Square"   | 1050       | 1050
+  tall          | "Tall"     | 900        | long_side
+}
+
+pub Shape is Json
 
 // A stroke can go this far off the sheet, which is enough for the tape to leave it altogether.
 const bleed = 120
@@ -25,28 +33,44 @@ pub fn moves_on(stroke: [Point], point: Point) -> Bool {
   (point.vector() - last.vector()).length() >= shortest_move
 }
 
-pub type TapeWidth = Int where 36 <= it <= 96
+pub const narrowest_tape = 30
+pub const widest_tape = 96
+pub type TapeWidth = Int where narrowest_tape <= it <= widest_tape
 
 pub data Poster {
   text: Text = "",
   strokes: List<Stroke> = [],
   tape_width: TapeWidth = 60,
   theme: Theme = :tomato,
+  shape: Shape = :wide,
+  has_small_print: Bool = true,
+  has_upright_words: Bool = false,
 }
 
 pub Poster is Json
 
 pub fn Poster.sheet(self) -> Bounds {
-  Bounds { left: 0, top: 0, right: long_side, bottom: short_side }
+  Bounds { left: 0, top: 0, right: @shape.width, bottom: @shape.height }
 }
 
 // Where a position in a box of some other size falls, once that box is stretched over the sheet.
-pub fn Poster.point_stretched_from(self, size: Vector, position: Vector) -> Point {
-  (width, height) = (@sheet().right, @sheet().bottom)
+pub fn Shape.point_stretched_from(self, size: Vector, position: Vector) -> Point {
   Point {
-    x: (position.x * F64(width) / size.x).round().to_int_clamped(-bleed, width + bleed),
-    y: (position.y * F64(height) / size.y).round().to_int_clamped(-bleed, height + bleed),
+    x: (position.x * F64(@width) / size.x).round().to_int_clamped(-bleed, @width + bleed),
+    y: (position.y * F64(@height) / size.y).round().to_int_clamped(-bleed, @height + bleed),
   }
+}
+
+// The drawing stretches with the sheet, so that none of it falls off.
+pub fn Poster.reshaped(self, shape: Shape) -> Poster {
+  size = Vector { x: F64(@shape.width), y: F64(@shape.height) }
+  strokes =
+    @strokes.map(stroke => stroke.map(point => shape.point_stretched_from(size, point.vector())))
+  Poster { ..self, shape, strokes }
+}
+
+pub fn tape_along(strokes: [Stroke], width: TapeWidth) -> List<Slice> {
+  strokes.flat_map(stroke => lay(stroke.map(point => point.vector()), F64(width)))
 }
 
 // A click, or a slip of the hand, would only leave a sliver of paper.

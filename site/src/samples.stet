@@ -13,6 +13,7 @@ const lunch_orders = """
   Pie. Then more pie.
   Whatever that dog is having
   Hold the onions, hold my calls
+  Check, please. Split it eleven ways.
   """
 
 // This is the first two verses of a poem by Emily Dickinson.

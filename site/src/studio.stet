@@ -3,13 +3,14 @@
 import storage
 import extra/undo { History }
 import ./patterns { Pattern }
-import ./poster { Poster, Stroke }
+import ./poster { Poster, Shape, Stroke, TapeWidth }
 import ./samples { Sample }
+import ./themes { Theme }
 
-const welcome = Poster { text: Sample.lunch.text, strokes: Pattern.tangle.strokes(Poster {}) }
+const welcome = Poster { text: Sample.lunch.text, strokes: Pattern.tangle.strokes(:wide) }
 
 // Many small changes in a row, which are undone together.
-type Burst = typing
+type Burst = typing | sliding
 
 live saved = storage.slot("poster", welcome, on.outside_change: forget_history())
 pub live poster = @saved.value
@@ -24,10 +25,20 @@ pub fn add_stroke(stroke: Stroke) { set_strokes(@poster.strokes + [stroke]) }
 pub fn clear_tape() { set_strokes([]) }
 
 pub fn use_pattern(pattern: Pattern) {
-  set_strokes(pattern.strokes(@poster, seed: u64(Random.below(1_000_000))))
+  set_strokes(pattern.strokes(@poster.shape, seed: u64(Random.below(1_000_000))))
 }
 
 fn set_strokes(take strokes: List<Stroke>) { change_to(Poster { ..@poster, strokes }) }
+
+pub fn set_theme(theme: Theme) { change_to(Poster { ..@poster, theme }) }
+pub fn set_shape(shape: Shape) { change_to(@poster.reshaped(shape)) }
+pub fn set_width(tape_width: TapeWidth) { change_to(Poster { ..@poster, tape_width }) }
+pub fn show_small_print(is_on: Bool) { change_to(Poster { ..@poster, has_small_print: is_on }) }
+pub fn turn_words_upright(is_on: Bool) { change_to(Poster { ..@poster, has_upright_words: is_on }) }
+
+pub fn slide_width(tape_width: TapeWidth) {
+  change_to(Poster { ..@poster, tape_width }, part_of: :sliding)
+}
 
 fn change_to(changed: Poster, part_of: Burst? = none) {
   if changed == @poster { return }

@@ -186,6 +186,7 @@ h1, h2, p { margin: 0 }
 
 #poster {
   width: min(100cqw, 100cqh * var(--aspect));
+  height: auto;
   border-radius: 3px;
   box-shadow: 0 10px 40px #0008;
   cursor: crosshair;

@@ -1,3 +1,4 @@
+import site
 import widgets/toasts { ToastList }
 import widgets/tooltips { Tooltips }
 import ./keys
@@ -7,6 +8,9 @@ import ./studio
 import ./style_view { StyleControls }
 import ./toolbar_view { Toolbar }
 import ./words_view { Queue, WordsField }
+
+// The opt-out in download.stet adds no script, so none reads the page's attributes.
+const config = site.Config { permissions: [:script_reads(:by_opt_out, :only_text)] }
 
 task greet { replay.autoplay() }
 

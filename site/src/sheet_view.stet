@@ -18,6 +18,8 @@ pub view Sheet() {
   <svg
     id="poster"
     viewBox="0 0 {@sheet.right} {@sheet.bottom}"
+    width={@sheet.right}
+    height={@sheet.bottom}
     role="img"
     aria-label="The poster"
     on.pointerdown={pen.press(event)}

@@ -1,6 +1,7 @@
 // The buttons above the poster.
 import icons { Icon }
 import widgets/menus { Menu, MenuItem }
+import ./download
 import ./patterns { Pattern }
 import ./replay
 import ./studio
@@ -30,5 +31,10 @@ pub view Toolbar() {
     <button class="ghost" disabled={not studio.history.can_redo()} on.click={studio.redo()}>
       <Icon name={icons.redo_2}/>"Redo"
     </button>
+    <Menu class="primary end">
+      view label() { <Icon name={icons.download}/>"Download" }
+      <MenuItem on.click={download.save(:png)}>"PNG, for sharing"</MenuItem>
+      <MenuItem on.click={download.save(:svg)}>"SVG, for printing or editing"</MenuItem>
+    </Menu>
   </div>
 }

@@ -1,0 +1,47 @@
+import test_tabs { BrowserTab, TestFile, becomes_true, css }
+import ./gestures { draw, open_still, open_with }
+import ./samples { Sample }
+
+with test_tabs
+
+fn download(tab: BrowserTab, choice: Str) -> TestFile {
+  tab.click("Download")
+  tab.click(choice)
+  expect becomes_true(20s, () => not tab.downloads().is_empty())
+  tab.downloads()[0]
+}
+
+// Reads the words' letters out of an SVG file.
+fn letters_in(file: TestFile) -> Text {
+  var letters = ""
+  for group in file.text().split_text(`class="word"`).list()[1..] {
+    (word, _) = group.cut_text("</g>")
+    for element in word.split_text("</text>") { letters.add(element.cut_last('>').1 else "") }
+  }
+
+  letters
+}
+
+test "the SVG has the whole poster, even in the middle of a replay" {
+  tab = open_still()
+  tab.click("Replay")
+  file = download(tab, "SVG, for printing or editing")
+  expect file.name == "order-ticket.svg"
+  expect letters_in(file) == Sample.lunch.text.words().list().join("")
+  expect not file.text().contains("print-head") and tab.count(css(".toast")) == 0
+}
+
+test "a download escapes its text, and warns of words that it leaves out" {
+  tab = open_with("<b>& and more")
+  draw(tab, [(100, 100), (250, 100)])
+  expect letters_in(download(tab, "SVG, for printing or editing")) == "&lt;b&gt;&amp;"
+  expect tab.has_text(css(".toast"), "Saved without the 2 words in the queue.")
+}
+
+test "the PNG is three times the size of the sheet" {
+  tab = open_still()
+  tab.click("Tall")
+  file = download(tab, "PNG, for sharing")
+  expect file.body[1..4] == "PNG".bytes
+  expect (file.body.be32(16), file.body.be32(20)) == (some(2700), some(3600))
+}

@@ -1,4 +1,5 @@
 // Follows the pointer while it draws. A stroke joins the poster only when it's finished.
+import browser
 import ./geometry { Vector }
 import ./poster { Point, Stroke, moves_on }
 import ./replay
@@ -17,8 +18,22 @@ pub fn press(event: PointerEvent) {
 }
 
 pub fn move(event: PointerEvent) {
-  point = point_of(event)
-  if @pointer == event.id and moves_on(@stroke, point) { @stroke.push(point) }
+  if @pointer != event.id { return }
+  for step in steps_of(event) {
+    point = point_of(step)
+    if moves_on(@stroke, point) { @stroke.push(point) }
+  }
+}
+
+// A busy page hears several moves as one. Without the ones between, a quick loop would get corners.
+fn steps_of(event: PointerEvent) -> List<PointerEvent> {
+  native = browser.event_of(event.handle)?.as<browser.PointerEvent>() else return [event]
+  if not native.supports("getCoalescedEvents") { return [event] }
+
+  (left, top) = (event.client_x - event.x, event.client_y - event.y)
+  steps = native.get_coalesced_events()
+  steps.map(step => PointerEvent { ..event, x: step.client_x - left, y: step.client_y - top })
+    + [event]
 }
 
 pub fn lift(event: PointerEvent) {

@@ -1,5 +1,5 @@
 import test_tabs { css, open_tab }
-import ./gestures { draw, open_with, point_at, start_drawing }
+import ./gestures { draw, open_with, point_at, printed, start_drawing }
 
 with test_tabs
 
@@ -24,4 +24,32 @@ test "Escape drops the stroke that's being drawn" {
   point_at(tab, 700, 100)
   tab.pointer_up()
   expect tab.count(css(".face")) == 0
+}
+
+test "a second finger neither bends the stroke nor ends it" {
+  tab = open_with("two eggs")
+  poster = css("#poster")
+  tab.finger_down(poster, 100.0, 100.0)
+  tab.finger_down(poster, 300.0, 600.0, finger: 2)
+  tab.finger_move(poster, 600.0, 600.0, finger: 2)
+  tab.finger_up(finger: 2)
+  tab.finger_move(poster, 400.0, 100.0)
+  tab.finger_up()
+  expect printed(tab) == "two eggs" and tab.count(css(".crease")) == 0
+}
+
+test "a touch that's interrupted keeps its tape, and the next one can draw" {
+  tab = open_with("two eggs")
+  tab.finger_down(css("#poster"), 100.0, 100.0)
+  tab.finger_move(css("#poster"), 240.0, 100.0)
+  tab.cancel_touch()
+  expect printed(tab) == "two" and tab.count(css(".print-head")) == 0
+  draw(tab, [(100, 300), (240, 300)])
+  expect printed(tab) == "two eggs"
+}
+
+test "a stroke may end off the sheet, but no word is printed there" {
+  tab = open_with("two eggs")
+  draw(tab, [(150, 400), (-200, 400)])
+  expect printed(tab) == "two" and tab.count(css(".print-head")) == 0
 }

@@ -26,6 +26,7 @@ pub view Sheet() {
     on.pointermove={pen.move(event)}
     on.pointerup={pen.lift(event)}
     on.pointercancel={pen.lift(event)}
+    on.lostpointercapture={pen.lift(event)}
   >
     <Tiles sheet={@sheet} theme={@theme}/>
     for piece in scene.pieces {

@@ -14,10 +14,11 @@ pub view Ink(theme: Theme) {
     font-size={lettering.type_size(scene.width)}
     font-weight="bold"
     text-anchor="middle"
+    text-rendering="geometricPrecision"
     fill={theme.ink}
   >
     // A word that moves gets a new key, and so is printed afresh.
-    for printed in scene.layout.printed key printed.start {
+    for i, printed in scene.layout.printed key (i, printed.start) {
       <g class="word"><Glyphs glyphs={glyphs_of(printed)}/></g>
     }
     for ticket in scene.tickets {

@@ -3,6 +3,7 @@
 import ./layout { Layout }
 import ./lettering { Glyph, glyph_at, rib_at }
 import ./paper { path }
+import ./room { ink_share }
 import ./tape { Slice }
 
 const remarks: List<Text> = ["DINE IN", "RUSH", "TO GO", "ON THE FLY", "ALL DAY"]
@@ -22,7 +23,7 @@ pub fn tickets_of(layout: Layout) -> List<Ticket> {
 }
 
 pub fn Ticket.perforation(self, tape: [Slice]) -> Text {
-  path([tape[@start].from.left, tape[@start].from.right])
+  path([tape[@start].from.at(ink_share), tape[@start].from.at(-ink_share)])
 }
 
 pub fn Ticket.tag(self, tape: [Slice]) -> Text {

@@ -1,0 +1,62 @@
+// These tests look at the result as an eye would, without the overlap test that the layout uses.
+import ./layout { compose }
+import ./patterns { Pattern }
+import ./poster { Poster, TapeWidth, tape_along }
+import ./strokes { through }
+import ./tape { lay }
+import ./words { letters_of, split }
+
+fn print(text: Str, tape: [Slice]) -> List<Printed> {
+  compose(split(letters_of(text)), tape, Poster {}.sheet()).printed
+}
+
+// A ray from a point inside a shape crosses its outline an odd number of times.
+fn is_inside(point: Vector, slice: Slice) -> Bool {
+  corners = [slice.from.left, slice.to.left, slice.to.right, slice.from.right]
+  var crossings = 0
+  for i, a in corners {
+    b = corners[(i + 1) % 4]
+    if (a.y > point.y) == (b.y > point.y) { continue }
+    if point.x < a.x + (point.y - a.y) / (b.y - a.y) * (b.x - a.x) { crossings += 1 }
+  }
+
+  crossings % 2 == 1
+}
+
+fn corners_of(glyph: Glyph, width: F64) -> List<Vector> {
+  forward = Vector { x: glyph.degrees.to_radians().cos(), y: glyph.degrees.to_radians().sin() }
+  (along, up) = (forward * (width * 0.1), forward.leftward() * (width * 0.17))
+  [along + up, along - up, up - along, -along - up].map(corner => glyph.middle + corner)
+}
+
+fn expect_legible(tape: [Slice], width: F64) {
+  for printed in print("a bowl of soup, to go\n".repeat(20), tape) {
+    word = glyphs(printed, tape)
+    for corner in word.flat_map(glyph => corners_of(glyph, width)) {
+      top = tape.find_last_where(slice => is_inside(corner, slice)) else -1
+      expect printed.start <= top < printed.end and tape[top].side == :face
+    }
+
+    for i in 1..word.size {
+      expect (word[i].middle - word[i - 1].middle).length() > width * 0.249
+    }
+  }
+}
+
+test "on any scribble, each letter is clear of the next, on paper that's in plain view" (
+  points: [(u8, u8); 8],
+) {
+  set_time_limit(120s)
+  expect_legible(lay(through(points.map(((x, y)) => (Int(x) * 4, Int(y) * 3))), 60.0), 60.0)
+}
+
+test "and so it is on each pattern, with narrow tape or wide" {
+  width: TapeWidth = each(30, 60, 96)
+  expect_legible(tape_along(each(Pattern.all).strokes(:wide), width), F64(width))
+}
+
+test "a wide letter takes two columns" {
+  tape = lay(through([(100, 100), (500, 100)]), 60.0)
+  word = glyphs(print("a🥧b", tape)[0], tape)
+  expect word.map(glyph => glyph.middle.x.to_fixed(1)) == ["171.5", "194.0", "216.5"]
+}

@@ -1,6 +1,7 @@
 // Stands each letter of a printed word on its own slices of the tape.
 import ./geometry { Vector }
 import ./layout { Printed, slices_per_column }
+import ./scripts
 import ./tape { Rib, Slice }
 import ./words { columns_of }
 
@@ -15,13 +16,15 @@ pub fn Glyph.transform(self) -> Text {
 
 pub fn glyphs(printed: Printed, tape: [Slice]) -> List<Glyph> {
   var found = List<Glyph>(), at = printed.first_letter()
-  for letter in printed.word.letters {
+  letters = printed.word.letters
+  for i, letter in letters {
     slices = columns_of(letter) * slices_per_column
-    found.push(glyph_at(letter, tape, F64(at) + F64(slices) / 2.0))
+    found.push(glyph_at(scripts.shaped(letters, i), tape, F64(at) + F64(slices) / 2.0))
     at += slices
   }
 
-  found
+  // Letters always go the way of the tape, so those that are read leftward face its other edge.
+  if scripts.is_right_to_left(letters) { found.map(glyph => glyph.turned()) } else { found }
 }
 
 // Turns a word half way round on its own slices, if it would otherwise be upside down.

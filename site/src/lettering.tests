@@ -60,3 +60,11 @@ test "a wide letter takes two columns" {
   word = glyphs(print("a🥧b", tape)[0], tape)
   expect word.map(glyph => glyph.middle.x.to_fixed(1)) == ["171.5", "194.0", "216.5"]
 }
+
+test "Hebrew is upright on tape that runs from right to left" {
+  tape = lay(through([(500, 100), (100, 100)]), 60.0)
+  word = glyphs(print("תה", tape)[0], tape)
+  expect word.map(glyph => glyph.letter) == ["ת", "ה"]
+  expect word.map(glyph => glyph.transform())
+    == ["translate(428.5 100.0) rotate(0.0)", "translate(413.5 100.0) rotate(0.0)"]
+}

@@ -23,6 +23,7 @@
     / 21rem minmax(0, 1fr);
   gap: 1rem 1.75rem;
   height: 100dvh;
+  min-height: 33rem;
   padding: 1rem 1.25rem;
 }
 
@@ -251,3 +252,27 @@ h1, h2, p { margin: 0 }
 .swatches button[aria-pressed="true"] { box-shadow: 0 0 0 2px var(--background), 0 0 0 4px var(--paper) }
 
 .width input { width: 6rem }
+
+/* In a narrow window the parts are stacked, and the page scrolls. */
+
+@media (width < 56rem) {
+  .studio {
+    grid-template: "masthead" "bench" "queue" "words" 16rem / minmax(0, 1fr);
+    height: auto;
+    padding: 1rem;
+  }
+
+  .stage {
+    flex: none;
+    max-height: 85svh;
+    width: 100%;
+    aspect-ratio: var(--aspect);
+  }
+
+  .slip { max-height: 11rem }
+}
+
+@media (width < 35rem) {
+  .toolbar > button { flex: 1 1 30%; padding-inline: 0.3rem }
+  .toolbar > .ghost { order: 1 }
+}

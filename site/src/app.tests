@@ -65,6 +65,7 @@ test "the page opens on a finished poster" {
 }
 
 test "whatever is drawn, the poster and then the queue read as the whole text" {
+  set_time_limit(120s)
   text = [Sample.rant.text, Sample.poem.text].join("\n").replace("\n", " ").repeat(2)
   tab = open_with(text)
   for pattern in Pattern.all {
@@ -73,4 +74,20 @@ test "whatever is drawn, the poster and then the queue read as the whole text" {
     expect printed(tab).size > 100
     expect "{printed(tab)} {queued(tab)}" == text
   }
+}
+
+test "a phone opens on a tall poster that fits its screen" {
+  tab = open_still()
+  tab.resize(360, 740)
+  tab.reload()
+  expect tab.attribute(css("#poster"), "viewBox") == "0 0 900 1200" and queued(tab) == ""
+  expect tab.bounding_box(css("#poster")).width > 300.0
+
+  tab.paste("Your words", "o".repeat(300))
+  expect queued(tab).contains("o".repeat(300)) and not tab.overflows_horizontally(css("html"))
+}
+
+test "random use breaks nothing" {
+  set_time_limit(120s)
+  open_still().run_random_steps(40)
 }

@@ -11,12 +11,19 @@ pub fn is_right_to_left(letters: [Text]) -> Bool {
 // An Arabic letter's shape depends on its neighbors, which an invisible joiner stands in for.
 pub fn shaped(letters: [Text], at: Int) -> Text {
   before = if at > 0 and are_joined(letters[at - 1], letters[at]) { joiner } else { "" }
-  after = if at + 1 < letters.size and are_joined(letters[at], letters[at + 1]) { joiner } else { "" }
+  after = if at + 1 < letters.size and are_joined(letters[at], letters[at + 1]) {
+    joiner
+  } else {
+    ""
+  }
+
   "{before}{letters[at]}{after}"
 }
 
 fn are_joined(first: Str, second: Str) -> Bool {
-  is_in(first, :arabic) and is_in(second, :arabic) and not second.starts_with("ء")
+  is_in(first, :arabic)
+    and is_in(second, :arabic)
+    and not second.starts_with("ء")
     and not first.chars.any(c => never_joined_to_next.contains("{c}"))
 }
 

@@ -7,16 +7,21 @@ import ./poster { Poster, Shape, Stroke, TapeWidth }
 import ./samples { Sample }
 import ./themes { Theme }
 
-const welcome = Poster { text: Sample.lunch.text, strokes: Pattern.tangle.strokes(:wide) }
-
 // Many small changes in a row, which are undone together.
 type Burst = typing | sliding
 
-live saved = storage.slot("poster", welcome, on.outside_change: forget_history())
+var opening = opening_poster()
+live saved = storage.slot("poster", @opening, on.outside_change: forget_history())
 pub live poster = @saved.value
 
 pub var history = History<Poster>.new(max_steps: 200)
 var burst: Burst? = none
+
+fn opening_poster() -> Poster {
+  (width, height) = Window.size()
+  (shape, tape_width) = if width < height { (Shape.tall, 52) } else { (Shape.wide, 60) }
+  Poster { text: Sample.lunch.text, strokes: Pattern.tangle.strokes(shape), shape, tape_width }
+}
 
 pub fn type_text(text: Str) { change_to(Poster { ..@poster, text }, part_of: :typing) }
 pub fn use_sample(sample: Sample) { change_to(Poster { ..@poster, text: sample.text }) }

@@ -91,3 +91,12 @@ test "random use breaks nothing" {
   set_time_limit(120s)
   open_still().run_random_steps(40)
 }
+
+test "a word that's too long for any stretch holds up the queue, which says why" {
+  tab = open_with("supercalifragilistic pie")
+  draw(tab, [(100, 100), (400, 100), (400, 300), (700, 300)])
+  expect (printed(tab), queued(tab)) == ("", "supercalifragilistic pie")
+  expect tab.is_visible("Draw a long stretch, with no folds or crossings, to print:")
+  draw(tab, [(100, 600), (700, 600)])
+  expect (printed(tab), queued(tab)) == ("supercalifragilistic pie", "")
+}

@@ -3,7 +3,10 @@ import icons { Icon }
 import ./samples { Sample }
 import ./scene
 import ./studio
-import ./words
+import ./words { Word }
+
+// A word of more columns than this may be waiting even though there's plenty of blank tape.
+const long_word = 16
 
 pub view WordsField() {
   <section class="words">
@@ -38,7 +41,7 @@ pub view Queue() {
     </header>
     <div class="slip">
       if @queue.first() is some(next) {
-        <p class="advice">"Draw more tape, or make it narrower, to print:"</p>
+        <p class="advice">{advice_for(next)}</p>
         <p id="queue" dir="auto" tabindex="0">
           <mark>{next.text()}</mark>
           {words.join(@queue)[next.text().size..]}
@@ -50,4 +53,9 @@ pub view Queue() {
       }
     </div>
   </section>
+}
+
+fn advice_for(next: Word) -> Str {
+  if next.columns() > long_word { return "Draw a long stretch, with no folds or crossings, to print:" }
+  "Draw more tape, or make it narrower, to print:"
 }

@@ -11,7 +11,7 @@ pub const slices_per_column = 3
 pub const stub_slices = 11
 
 // A printed word takes the slices from `start` up to `end`, with its stub if it has one.
-pub data Printed { word: Word, start: Int, end: Int }
+pub data Printed { word: Word, start: Size, end: Int }
 
 pub data Layout { printed: List<Printed>, queue: List<Word>, room: List<Bool> }
 
@@ -34,6 +34,11 @@ pub fn compose(words: [Word], tape: [Slice], sheet: Bounds) -> Layout {
       every it in result.printed { at < it.start or it.end <= at }
     }
   }
+
+  // Each word takes the first readable place that holds it, and is queued only if there's none.
+  claim result.room.size == tape.size
+  claim every at in 0..tape.size { result.room[at] == room.is_readable(tape, at, sheet) }
+  claim typeset.is_setting(result.printed.map(it => it.start), words.map(need_of), result.room)
 
   needs = words.map(need_of)
   readable = room.find(tape, sheet)

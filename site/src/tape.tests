@@ -60,3 +60,11 @@ test "any scribble makes one unbroken strip, which turns over at each crease" (p
     }
   }
 }
+
+// The last leg may still gain a curl or a corner, which is why its newest slices are left out.
+test "drawing on doesn't move the tape that's well behind the pen" (points: [(u8, u8); 8]) {
+  stroke = through(points.map(((x, y)) => (Int(x) * 3, Int(y) * 3)))
+  (before, after) = (lay(stroke[..6], 60.0), lay(stroke, 60.0))
+  settled = max(before.size - 80, 0)
+  expect before[..settled] == after[..settled]
+}

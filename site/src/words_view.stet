@@ -56,6 +56,9 @@ pub view Queue() {
 }
 
 fn advice_for(next: Word) -> Str {
-  if next.columns() > long_word { return "Draw a long stretch, with no folds or crossings, to print:" }
+  if next.columns() > long_word {
+    return "Draw a long stretch, with no folds or crossings, to print:"
+  }
+
   "Draw more tape, or make it narrower, to print:"
 }

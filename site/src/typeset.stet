@@ -39,6 +39,7 @@ pub fn place(needs: [Need], room: [Bool]) -> List<Size> {
 
   var starts = List<Size>(), end = 0
   for word, need in needs {
+    // The words so far are set just as they would be if the text ended with them.
     invariant starts.size == word and is_setting(starts, needs[..word], room)
     invariant word == 0 or end == starts[word - 1] + needs[word - 1].width
 

@@ -53,3 +53,10 @@ test "a stroke may end off the sheet, but no word is printed there" {
   draw(tab, [(150, 400), (-200, 400)])
   expect printed(tab) == "two" and tab.count(css(".print-head")) == 0
 }
+
+test "a fold's flap is painted over the face, in the darker color of the back" {
+  tab = open_with("")
+  draw(tab, [(100, 100), (220, 100), (220, 221)])
+  expect tab.attribute(css("g:has(.face) + g .back"), "fill") == "#d8d2c6"
+  expect (tab.attribute(css(".back"), "d") else "").starts_with("M250.0,130.0 250.0,139.0")
+}

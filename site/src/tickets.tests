@@ -19,3 +19,11 @@ test "a heading stops short of paper that's covered" {
   expect headings("pie", [[(100, 100), (900, 100)], [(300, 10), (300, 300)]])
     == ["TABLE 8 * DINE IN"]
 }
+
+// The words take the band from y = 88 to 112.
+test "the heading runs above the words, and the barcode below them" {
+  tape = lay(through([(100, 100), (900, 100)]), 60.0)
+  ticket = Ticket { number: 1, start: 1, first_letter: 12, clear_until: 100 }
+  expect ticket.heading_glyphs(tape)[0].transform() == "translate(167.5 80.8) rotate(0.0)"
+  expect ticket.barcode(tape).starts_with("M165.0,116.8 167.0,116.8 167.0,123.1 165.0,123.1Z")
+}

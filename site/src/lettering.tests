@@ -55,6 +55,56 @@ test "and so it is on each pattern, with narrow tape or wide" {
   expect_legible(tape_along(each(Pattern.all).strokes(:wide), width), F64(width))
 }
 
+// Wide letters, words with no gap between them, and lines that are read leftward in whole or part.
+const medley = "two eggs on rye\na🥧b to go\nתה חם מאוד\n寿司 x2\nI\nhot תה please\n2 כוסות תה\n"
+
+// `way` is 1 if whoever reads the letter goes on along the tape, and -1 if they go back.
+data Seen { letter: Text, slice: Int, way: Int }
+
+fn as_seen(glyph: Glyph, tape: [Slice]) -> Seen {
+  facing = Vector { x: glyph.degrees.to_radians().cos(), y: glyph.degrees.to_radians().sin() }
+  onward = if "א" <= glyph.letter <= "ת" { -facing } else { facing }
+
+  // A wide letter's very middle is on the line between two slices.
+  at = tape.find_last_where(slice => is_inside(glyph.middle + onward * 0.1, slice))
+    else panic("a letter is off the tape")
+  way = if onward.along(tape[at].from.forward()) > 0.0 { 1 } else { -1 }
+  Seen { letter: glyph.letter, slice: at, way }
+}
+
+fn expect_in_order(tape: [Slice], is_upright: Bool) {
+  var lines = List<List<Glyph>>()
+  for printed in print(medley.repeat(6), tape) {
+    if printed.word.after == :new_ticket { lines.push([]) }
+    word = glyphs(printed, tape)
+    lines[lines.size - 1].append(if is_upright { upright(word) } else { word })
+  }
+
+  var reading = List<Text>()
+  for line in lines {
+    seen = line.map(glyph => as_seen(glyph, tape))
+    way = seen[0].way
+    expect seen.all(it => it.way == way)
+    reading.push(seen.sorted_by(it => it.slice * way).map(it => it.letter).join(""))
+  }
+
+  plain = words.join(print(medley.repeat(6), tape).map(it => it.word))
+  expect reading.join("\n") == plain.replace(" ", "")
+}
+
+test "on any scribble, each ticket reads in order the way that its letters face" (
+  points: [(u8, u8); 6],
+) {
+  set_time_limit(120s)
+  tape = lay(through(points.map(((x, y)) => (Int(x) * 4, Int(y) * 3))), 60.0)
+  for is_upright in [false, true] { expect_in_order(tape, is_upright) }
+}
+
+test "and so it does on each pattern, with narrow tape or wide" {
+  width: TapeWidth = each(30, 60, 96)
+  expect_in_order(tape_along(each(Pattern.all).strokes(:wide), width), each(false, true))
+}
+
 test "a wide letter takes two columns" {
   tape = lay(through([(100, 100), (500, 100)]), 60.0)
   word = glyphs(print("a🥧b", tape)[0], tape)

@@ -1,5 +1,4 @@
 // Paints what's printed on the paper.
-import ./layout { Printed }
 import ./lettering { Glyph }
 import ./scene
 import ./studio
@@ -18,19 +17,14 @@ pub view Ink(theme: Theme) {
     fill={theme.ink}
   >
     // A word that moves gets a new key, and so is printed afresh.
-    for i, printed in scene.layout.printed key (i, printed.start) {
-      <g class="word"><Glyphs glyphs={glyphs_of(printed)}/></g>
+    for i, printed in scene.printed key (i, printed.start, printed.is_turned) {
+      <g class="word"><Glyphs glyphs={lettering.glyphs(printed, scene.tape)}/></g>
     }
     for ticket in scene.tickets {
       <Stub ticket={ticket} theme={theme}/>
       if studio.poster.has_small_print { <SmallPrint ticket={ticket}/> }
     }
   </g>
-}
-
-fn glyphs_of(printed: Printed) -> List<Glyph> {
-  glyphs = lettering.glyphs(printed, scene.tape)
-  if studio.poster.has_upright_words { lettering.upright(glyphs) } else { glyphs }
 }
 
 view Glyphs(glyphs: [Glyph]) {
@@ -49,8 +43,7 @@ view Stub(ticket: Ticket, theme: Theme) {
       stroke-dasharray="3 3"
     />
     <path d={ticket.tag(scene.tape)} fill={theme.accent}/>
-    // A number is always upright, or 06 could be read as 90.
-    <Glyphs glyphs={lettering.upright([ticket.label(scene.tape)])}/>
+    <Glyphs glyphs={[ticket.label(scene.tape)]}/>
   </g>
 }
 

@@ -10,8 +10,9 @@ pub const slices_per_column = 3
 // A ticket begins with a stub, for its perforation and its number, which stays with its first word.
 pub const stub_slices = 11
 
-// A printed word takes the slices from `start` up to `end`, with its stub if it has one.
-pub data Printed { word: Word, start: Size, end: Int }
+// A printed word takes the slices from `start` up to `end`, with its stub if it has one. A turned
+// word runs against the tape, so it begins at `end`.
+pub data Printed { word: Word, start: Size, end: Int, is_turned: Bool = false }
 
 pub data Layout { printed: List<Printed>, queue: List<Word>, room: List<Bool> }
 
@@ -55,8 +56,6 @@ fn need_of(word: Word) -> Need {
   Need { gap, width: stub_of(word) + word.columns() * slices_per_column }
 }
 
-fn stub_of(word: Word) -> Int {
+pub fn stub_of(word: Word) -> Int {
   if word.after == :new_ticket { stub_slices } else { 0 }
 }
-
-pub fn Printed.first_letter(self) -> Int { @start + stub_of(@word) }

@@ -4,10 +4,18 @@ import ./patterns { Pattern }
 import ./poster { Poster, TapeWidth, tape_along }
 import ./strokes { through }
 import ./tape { lay }
+import ./tickets { tickets_of }
+import ./upright { turn_upright }
 import ./words { letters_of, split }
 
-fn print(text: Str, tape: [Slice]) -> List<Printed> {
-  compose(split(letters_of(text)), tape, Poster {}.sheet()).printed
+fn print(text: Str, tape: [Slice], is_upright: Bool = false) -> List<Printed> {
+  layout = compose(split(letters_of(text)), tape, Poster {}.sheet())
+  tickets = tickets_of(layout)
+  tickets.flat_map(it => if is_upright {
+    turn_upright(it, tape, layout.room).words
+  } else {
+    it.words
+  })
 }
 
 // A ray from a point inside a shape crosses its outline an odd number of times.
@@ -30,7 +38,9 @@ fn corners_of(glyph: Glyph, width: F64) -> List<Vector> {
 }
 
 fn expect_legible(tape: [Slice], width: F64) {
-  for printed in print("a bowl of soup, to go\n".repeat(20), tape) {
+  text = "a bowl of soup, to go\n".repeat(20)
+  for printed in print(text, tape)
+      + print(text, tape, is_upright: true).filter(it => it.is_turned) {
     word = glyphs(printed, tape)
     for corner in word.flat_map(glyph => corners_of(glyph, width)) {
       top = tape.find_last_where(slice => is_inside(corner, slice)) else -1
@@ -74,10 +84,9 @@ fn as_seen(glyph: Glyph, tape: [Slice]) -> Seen {
 
 fn expect_in_order(tape: [Slice], is_upright: Bool) {
   var lines = List<List<Glyph>>()
-  for printed in print(medley.repeat(6), tape) {
+  for printed in print(medley.repeat(6), tape, is_upright) {
     if printed.word.after == :new_ticket { lines.push([]) }
-    word = glyphs(printed, tape)
-    lines[lines.size - 1].append(if is_upright { upright(word) } else { word })
+    lines[lines.size - 1].append(glyphs(printed, tape))
   }
 
   var reading = List<Text>()

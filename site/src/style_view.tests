@@ -34,13 +34,14 @@ test "a new shape stretches the drawing, and the pointer still lands where it po
   expect first_letter(tab, 2) == "translate(171.5 1100.0) rotate(0.0)"
 }
 
-test "Upright words turns a word on its own slices, if it was upside down" {
+test "Upright words turns a ticket, until a strip's end interrupts it" {
   tab = open_with("soup and")
   draw(tab, [(500, 100), (360, 100)])
-  draw(tab, [(100, 300), (400, 300)])
   expect first_letter(tab, 1) == "translate(428.5 100.0) rotate(180.0)"
   tab.click("Upright words")
-  expect first_letter(tab, 1) == "translate(383.5 100.0) rotate(0.0)"
+  expect first_letter(tab, 1) == "translate(438.5 100.0) rotate(0.0)"
+  draw(tab, [(100, 300), (400, 300)])
+  expect first_letter(tab, 1) == "translate(428.5 100.0) rotate(180.0)"
 
   // The space before this word takes the two torn ends and one more slice.
   expect first_letter(tab, 2) == "translate(121.5 300.0) rotate(0.0)"

@@ -1,7 +1,7 @@
 // What makes a line of text look like a restaurant's ticket: a perforation, a numbered tag that
 // points the way to read, a heading and a barcode.
-import ./layout { Layout }
-import ./lettering { Glyph, glyph_at, rib_at }
+import ./layout { Layout, Printed, stub_slices }
+import ./lettering { Baseline, Glyph, baseline_of }
 import ./paper { path }
 import ./room { ink_share }
 import ./tape { Slice }
@@ -9,17 +9,31 @@ import ./tape { Slice }
 const remarks: List<Text> = ["DINE IN", "RUSH", "TO GO", "ON THE FLY", "ALL DAY"]
 const barcode_slices = 16
 
-// The small print has to stop by `clear_until`, where the paper is hidden or the ticket ends.
-pub data Ticket { key number: Int, start: Int, first_letter: Int, clear_until: Int }
+// A ticket's perforation and its color of paper begin at `start`, even if its words are turned. Its
+// small print has to take fewer than `clear_slices`, to stop before the paper is hidden or ends.
+pub data Ticket { key number: Int, start: Int, words: List<Printed>, clear_slices: Int }
 
 pub fn tickets_of(layout: Layout) -> List<Ticket> {
-  firsts = layout.printed.filter(it => it.word.after == :new_ticket)
-  List.filled_by(firsts.size, i => {
-    first = firsts[i]
-    rest = layout.room[first.end..(firsts.get(i + 1)?.start else layout.room.size)]
-    clear_until = first.end + (rest.find(false) else rest.size)
-    Ticket { number: i + 1, start: first.start, first_letter: first.first_letter(), clear_until }
+  lines = lines_of(layout.printed)
+  List.filled_by(lines.size, i => {
+    first = lines[i][0]
+    next_start = if i + 1 < lines.size { lines[i + 1][0].start } else { layout.room.size }
+    rest = layout.room[first.start + stub_slices..next_start]
+    clear_slices = rest.find(false) else rest.size
+    Ticket { number: i + 1, start: first.start, words: lines[i], clear_slices }
   })
+}
+
+fn lines_of(printed: [Printed]) -> List<List<Printed>> {
+  var lines = List<List<Printed>>()
+  for it in printed {
+    var line = List<Printed>()
+    if it.word.after != :new_ticket and lines.pop() is some(last) { line = last }
+    line.push(it)
+    lines.push(line)
+  }
+
+  lines
 }
 
 pub fn Ticket.perforation(self, tape: [Slice]) -> Text {
@@ -29,11 +43,13 @@ pub fn Ticket.perforation(self, tape: [Slice]) -> Text {
 pub fn Ticket.tag(self, tape: [Slice]) -> Text {
   // Each corner is a number of slices into the stub, and a share of the way to the tape's edge.
   corners = [(1.6, 0.4), (7.8, 0.4), (9.6, 0.0), (7.8, -0.4), (1.6, -0.4)]
-  path(corners.map(((along, share)) => rib_at(tape, F64(@start) + along).at(share))) + "Z"
+  baseline = baseline_of(@words[0])
+  path(corners.map(((along, share)) => baseline.rib(tape, along).at(share))) + "Z"
 }
 
+// A number is always upright, or 06 could be read as 90.
 pub fn Ticket.label(self, tape: [Slice]) -> Glyph {
-  glyph_at(@number.zero_pad(2), tape, F64(@start) + 5.1)
+  baseline_of(@words[0]).glyph(@number.zero_pad(2), tape, 5.1).upright()
 }
 
 // Small print takes one slice for each letter, and leaves out the parts that wouldn't fit whole.
@@ -41,7 +57,7 @@ pub fn Ticket.heading(self) -> Text {
   var heading = ""
   for part in ["TABLE {@number * 7 % 19 + 1}", remarks[(@number - 1) % remarks.size], @time()] {
     longer = if heading.is_empty() { part } else { "{heading} * {part}" }
-    if @first_letter + longer.size >= @clear_until { break }
+    if longer.size >= @clear_slices { break }
     heading = longer
   }
 
@@ -56,23 +72,35 @@ fn Ticket.time(self) -> Text {
 
 pub fn Ticket.heading_glyphs(self, tape: [Slice]) -> List<Glyph> {
   heading = @heading()
+  baseline = @small_print_baseline(heading.size)
   List.filled_by(heading.size, i => {
-    glyph_at(heading[i..i + 1], tape, F64(@first_letter + i) + 0.7, share: 0.64)
+    baseline.glyph(heading[i..i + 1], tape, F64(i) + 0.7, share: 0.64)
   })
 }
 
 pub fn Ticket.barcode(self, tape: [Slice]) -> Text {
-  if @first_letter + barcode_slices >= @clear_until { return "" }
+  if barcode_slices >= @clear_slices { return "" }
 
+  baseline = @small_print_baseline(barcode_slices)
   var bars = "", at = 0.2, bar = @number
   while at < F64(barcode_slices - 1) {
     thickness = 0.2 * F64(1 + bar * bar % 7 % 3)
-    (near, far) =
-      (rib_at(tape, F64(@first_letter) + at), rib_at(tape, F64(@first_letter) + at + thickness))
+    (near, far) = (baseline.rib(tape, at), baseline.rib(tape, at + thickness))
     bars.add(path([near.at(-0.56), far.at(-0.56), far.at(-0.77), near.at(-0.77)]) + "Z")
     at += thickness + 0.22 * F64(1 + bar % 5 % 2)
     bar += 1
   }
 
   bars
+}
+
+// Small print is lined up with the first letter. On a short turned ticket it would then run over
+// the perforation, so there it slides back past the tag.
+fn Ticket.small_print_baseline(self, slices: Int) -> Baseline {
+  first = @words[0]
+  if not first.is_turned {
+    return Baseline { origin: first.start + stub_slices, is_turned: false }
+  }
+
+  Baseline { origin: max(first.end - stub_slices, @start + 1 + slices), is_turned: true }
 }

@@ -4,9 +4,10 @@ import ./strokes { through }
 import ./tape { lay }
 import ./words { letters_of, split }
 
+const sheet = Bounds { left: 0, top: 0, right: 1000, bottom: 800 }
+
 fn headings(text: Str, strokes: [List<(Int, Int)>]) -> List<Text> {
   tape = strokes.flat_map(corners => lay(through(corners), 60.0))
-  sheet = Bounds { left: 0, top: 0, right: 1000, bottom: 800 }
   tickets_of(compose(split(letters_of(text)), tape, sheet)).map(ticket => ticket.heading())
 }
 
@@ -23,7 +24,7 @@ test "a heading stops short of paper that's covered" {
 // The words take the band from y = 88 to 112.
 test "the heading runs above the words, and the barcode below them" {
   tape = lay(through([(100, 100), (900, 100)]), 60.0)
-  ticket = Ticket { number: 1, start: 1, first_letter: 12, clear_until: 100 }
+  ticket = tickets_of(compose(split(letters_of("pie")), tape, sheet))[0]
   expect ticket.heading_glyphs(tape)[0].transform() == "translate(167.5 80.8) rotate(0.0)"
   expect ticket.barcode(tape).starts_with("M165.0,116.8 167.0,116.8 167.0,123.1 165.0,123.1Z")
 }

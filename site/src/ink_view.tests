@@ -7,7 +7,7 @@ const leftward: List<(Int, Int)> = [(900, 300), (100, 300)]
 
 fn open_upright(text: Str, stroke: [(Int, Int)]) -> BrowserTab {
   tab = open_with(text)
-  tab.click("Upright words")
+  tab.click("Upright tickets")
   draw(tab, stroke)
   tab
 }

@@ -44,10 +44,10 @@ pub data Poster {
   theme: Theme = :tomato,
   shape: Shape = :wide,
   has_small_print: Bool = true,
-  has_upright_words: Bool = false,
+  has_upright_tickets: Bool = false,
 }
 
-pub Poster is Json
+pub Poster is Json { has_upright_tickets as "has_upright_words" }
 
 pub fn Poster.sheet(self) -> Bounds {
   Bounds { left: 0, top: 0, right: @shape.width, bottom: @shape.height }

@@ -18,7 +18,7 @@ pub live tape = @finished_tape + tape_along([pen.stroke], studio.poster.tape_wid
 live words = split(letters_of(studio.poster.text))
 pub live layout = compose(@words, @tape, studio.poster.sheet())
 
-pub live tickets = if studio.poster.has_upright_words {
+pub live tickets = if studio.poster.has_upright_tickets {
   tickets_of(@layout).map(ticket => turn_upright(ticket, @tape, @layout.room))
 } else {
   tickets_of(@layout)

@@ -39,7 +39,10 @@ pub fn set_theme(theme: Theme) { change_to(Poster { ..@poster, theme }) }
 pub fn set_shape(shape: Shape) { change_to(@poster.reshaped(shape)) }
 pub fn set_width(tape_width: TapeWidth) { change_to(Poster { ..@poster, tape_width }) }
 pub fn show_small_print(is_on: Bool) { change_to(Poster { ..@poster, has_small_print: is_on }) }
-pub fn turn_words_upright(is_on: Bool) { change_to(Poster { ..@poster, has_upright_words: is_on }) }
+
+pub fn turn_tickets_upright(is_on: Bool) {
+  change_to(Poster { ..@poster, has_upright_tickets: is_on })
+}
 
 pub fn slide_width(tape_width: TapeWidth) {
   change_to(Poster { ..@poster, tape_width }, part_of: :sliding)

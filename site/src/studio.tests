@@ -1,5 +1,5 @@
 import test_tabs { css }
-import ./gestures { draw, open_still, open_with, printed, start_drawing }
+import ./gestures { draw, first_letter, open_still, open_with, printed, start_drawing }
 
 with test_tabs
 
@@ -54,6 +54,20 @@ test "the poster outlasts a reload" {
   draw(tab, first_strip)
   tab.reload()
   expect printed(tab) == "two" and tab.value("Your words") == "two eggs"
+}
+
+test "a poster that was saved with Upright words on opens with Upright tickets on" {
+  tab = open_still()
+  expect not tab.is_checked("Upright tickets")
+  strokes = `[[{"x": 500, "y": 100}, {"x": 360, "y": 100}]]`
+  tab.store(
+    :local,
+    "poster",
+    `{"text": "soup", "has_upright_words": true, "strokes": ` + strokes + "}",
+  )
+  tab.reload()
+  expect tab.is_checked("Upright tickets")
+  expect first_letter(tab, 1) == "translate(438.5 100.0) rotate(0.0)"
 }
 
 test "strokes that are drawn in two tabs at once are both kept" {

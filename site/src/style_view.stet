@@ -34,9 +34,9 @@ pub view StyleControls() {
       on.toggle={studio.show_small_print(value)}
     />
     <Switch
-      label="Upright words"
-      is_on={@poster.has_upright_words}
-      on.toggle={studio.turn_words_upright(value)}
+      label="Upright tickets"
+      is_on={@poster.has_upright_tickets}
+      on.toggle={studio.turn_tickets_upright(value)}
     />
   </div>
 }

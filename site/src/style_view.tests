@@ -34,11 +34,11 @@ test "a new shape stretches the drawing, and the pointer still lands where it po
   expect first_letter(tab, 2) == "translate(171.5 1100.0) rotate(0.0)"
 }
 
-test "Upright words turns a ticket, until a strip's end interrupts it" {
+test "Upright tickets turns a ticket, until a strip's end interrupts it" {
   tab = open_with("soup and")
   draw(tab, [(500, 100), (360, 100)])
   expect first_letter(tab, 1) == "translate(428.5 100.0) rotate(180.0)"
-  tab.click("Upright words")
+  tab.click("Upright tickets")
   expect first_letter(tab, 1) == "translate(438.5 100.0) rotate(0.0)"
   draw(tab, [(100, 300), (400, 300)])
   expect first_letter(tab, 1) == "translate(428.5 100.0) rotate(180.0)"

@@ -1,15 +1,8 @@
-import test_tabs { BrowserTab, TestFile, becomes_true, css }
-import ./gestures { draw, open_still, open_with }
+import test_tabs { TestFile, css }
+import ./gestures { download, draw, open_still, open_with }
 import ./samples { Sample }
 
 with test_tabs
-
-fn download(tab: BrowserTab, choice: Str) -> TestFile {
-  tab.click("Download")
-  tab.click(choice)
-  expect becomes_true(20s, () => not tab.downloads().is_empty())
-  tab.downloads()[0]
-}
 
 // Reads the words' letters out of an SVG file.
 fn letters_in(file: TestFile) -> Text {

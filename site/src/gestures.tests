@@ -1,5 +1,5 @@
 // Steps that the page tests share. Positions are in the poster's own units.
-import test_tabs { BrowserTab, css, open_blank_tab }
+import test_tabs { BrowserTab, TestFile, becomes_true, css, open_blank_tab }
 
 // Opens the page for someone who wants less motion, so the tape is there at once.
 pub fn open_still() -> BrowserTab {
@@ -33,7 +33,15 @@ pub fn draw(tab: BrowserTab, corners: [(Int, Int)]) {
   tab.pointer_up()
 }
 
-// The words on the poster, from the start of the tape.
+pub fn download(tab: BrowserTab, choice: Str) -> TestFile {
+  earlier = tab.downloads().size
+  tab.click("Download")
+  tab.click(choice)
+  expect becomes_true(20s, () => tab.downloads().size > earlier)
+  tab.downloads()[earlier]
+}
+
+// The words on the poster, in the order that they're painted.
 pub fn printed(tab: BrowserTab) -> Text {
   tab.texts(css(".word")).map(word => word.words().list().join("")).join(" ")
 }

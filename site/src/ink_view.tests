@@ -1,9 +1,10 @@
 import test_tabs { BrowserTab, css }
-import ./gestures { draw, open_with }
+import ./gestures { download, draw, first_letter, open_still, open_with, queued }
 
 with test_tabs
 
 const leftward: List<(Int, Int)> = [(900, 300), (100, 300)]
+const rightward: List<(Int, Int)> = [(100, 300), (900, 300)]
 
 fn open_upright(text: Str, stroke: [(Int, Int)]) -> BrowserTab {
   tab = open_with(text)
@@ -23,9 +24,64 @@ fn is_all_upright(tab: BrowserTab) -> Bool {
   tab.count(css("#poster text:not([transform$='rotate(0.0)'])")) == 0
 }
 
+// A tag's third corner is its tip, and its first is at the blunt end.
+fn first_tag_points(tab: BrowserTab) -> Str {
+  outline = tab.attribute(css(".stub path[fill]"), "d") else panic("there's no tag")
+  xs = outline[1..].words().list().filter_map(corner => corner.cut(',').0.to_float())
+  if xs[2] > xs[0] { "right" } else { "left" }
+}
+
+fn expect_same_with_switch_off(tab: BrowserTab) {
+  picture = download(tab, "SVG, for printing or editing").text()
+  tab.click("Upright tickets")
+  expect download(tab, "SVG, for printing or editing").text() == picture
+}
+
 test "a leftward ticket is turned, and reads from left to right" {
   tab = open_upright("two eggs on rye", leftward)
   expect left_to_right(tab, ".stub text, .word") == ["01", "two", "eggs", "on", "rye"]
   expect left_to_right(tab, ".word text").join("") == "twoeggsonrye"
+  expect is_all_upright(tab) and first_tag_points(tab) == "right"
+}
+
+test "turned tickets keep their own paper, with a perforation between them" {
+  tab = open_upright("two eggs\nhot tea", leftward)
+  expect left_to_right(tab, ".stub text, .word") == ["02", "hot", "tea", "01", "two", "eggs"]
   expect is_all_upright(tab)
+
+  // The first ticket takes x from 716 to 891, and the second from 541 to 701.
+  expect tab.count(css(".stub path[stroke-dasharray][d='M701.0,325.2 701.0,274.8']")) == 1
+  expect tab.count(css(".face[fill='#fffdf7'][d^='M891.0,']")) == 1
+  expect tab.count(css(".face[fill='#ffeb99'][d^='M701.0,']")) == 1
+  expect first_letter(tab, 1) == "translate(778.5 300.0) rotate(0.0)"
+  expect first_letter(tab, 3) == "translate(603.5 300.0) rotate(0.0)"
+}
+
+test "a ticket that a crossing interrupts turns back" {
+  tab = open_upright("two eggs on rye", leftward)
+  draw(tab, [(640, 255), (640, 345)])
+  expect first_letter(tab, 4) == "translate(598.5 300.0) rotate(180.0)"
+  expect_same_with_switch_off(tab)
+}
+
+test "a ticket is turned while the rest of it is in the queue" {
+  tab = open_upright("two eggs on rye", [(900, 300), (680, 300)])
+  expect left_to_right(tab, ".stub text, .word") == ["01", "two", "eggs"]
+  expect is_all_upright(tab) and queued(tab) == "on rye"
+}
+
+test "a rightward ticket is left alone" {
+  expect_same_with_switch_off(open_upright("two eggs on rye", rightward))
+}
+
+test "on the opening poster, ticket 06 is turned, but not 07, which has a fold" {
+  tab = open_still()
+  whatever = first_letter(tab, 25)
+  tab.click("Upright tickets")
+  pie = ".word:nth-of-type(n + 21):nth-of-type(-n + 24)"
+  expect left_to_right(tab, "{pie} text").join("") == "Pie.Thenmorepie."
+  degrees = first_letter(tab, 21).cut_last('(').1?.replace(")", "").to_float() else 180.0
+  expect degrees < 10.0
+  expect first_letter(tab, 25) == whatever
+  expect tab.texts(css("#tally")) == ["41 of 41 words printed"]
 }

@@ -74,6 +74,12 @@ test "a rightward ticket is left alone" {
   expect_same_with_switch_off(open_upright("two eggs on rye", rightward))
 }
 
+test "a rightward ticket in Hebrew is turned, and reads from right to left" {
+  tab = open_upright("תה חם מאוד", rightward)
+  expect left_to_right(tab, ".stub text, .word text").reversed().join("") == "01תהחםמאוד"
+  expect is_all_upright(tab) and first_tag_points(tab) == "left"
+}
+
 test "on the opening poster, ticket 06 is turned, but not 07, which has a fold" {
   tab = open_still()
   whatever = first_letter(tab, 25)

@@ -4,6 +4,7 @@ import ./layout { Layout, Printed, stub_slices }
 import ./lettering { Baseline, Glyph, baseline_of }
 import ./paper { path }
 import ./room { ink_share }
+import ./scripts
 import ./tape { Slice }
 
 const remarks: List<Text> = ["DINE IN", "RUSH", "TO GO", "ON THE FLY", "ALL DAY"]
@@ -102,5 +103,13 @@ fn Ticket.small_print_baseline(self, slices: Int) -> Baseline {
     return Baseline { origin: first.start + stub_slices, is_turned: false }
   }
 
-  Baseline { origin: max(first.end - stub_slices, @start + 1 + slices), is_turned: true }
+  // Small print reads from left to right, so to face the way that Hebrew does, it ends at the tag.
+  near_tag = max(first.end - stub_slices, @start + 1 + slices)
+  if @is_mostly_right_to_left() { return Baseline { origin: near_tag - slices, is_turned: false } }
+  Baseline { origin: near_tag, is_turned: true }
+}
+
+fn Ticket.is_mostly_right_to_left(self) -> Bool {
+  leftward = @words.filter(it => scripts.is_right_to_left(it.word.letters))
+  leftward.sum(it => it.word.letters.size) * 2 > @words.sum(it => it.word.letters.size)
 }

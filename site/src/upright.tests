@@ -52,3 +52,40 @@ test "as a ticket grows and turns back, the one before it stays put" {
   expect early[0].words[0].is_turned and grown[0] == early[0] and broken[0] == early[0]
   expect early[1].words[0].start < grown[1].words[0].start and not broken[1].words[0].is_turned
 }
+
+fn corners_in(path: Str) -> List<Vector> {
+  path.replace("M", "").replace("Z", " ").words().list().filter_map(corner => {
+    (x, y) = corner.cut(',')
+    Vector { x: try x.to_float(), y: try y?.to_float() }
+  })
+}
+
+// Either way, the tape can be read from x = 109 to 891, and the words take y from 288 to 312.
+test "a turned ticket keeps its small print, upright and on its paper, however short it is" {
+  (text, stroke) = each(
+    ("two eggs on rye", leftward),
+    ("I", leftward),
+    ("תה with lemon", leftward),
+    ("תה חם מאוד", leftward.reversed()),
+    ("א", leftward.reversed()),
+    ("2 כוסות", leftward.reversed()),
+  )
+  (ticket, tape) = (upright_tickets(text, [stroke])[0], lay(stroke, 60.0))
+  expect ticket.words[0].is_turned
+
+  heading = ticket.heading_glyphs(tape).sorted_by(it => it.middle.x.to_int_clamped())
+  expect heading.map(it => it.letter).join("") == "TABLE 8 * DINE IN * 12:03"
+  expect heading.all(it => it.transform().ends_with(" 280.8) rotate(0.0)"))
+  expect heading.all(it => 112.0 < it.middle.x < 888.0)
+
+  bars = corners_in(ticket.barcode(tape))
+  expect not bars.is_empty() and bars.all(it => it.y > 312.0 and 109.0 < it.x < 891.0)
+}
+
+test "a turned ticket's small print stays off the next ticket's paper" {
+  tickets = upright_tickets("{"o".repeat(each(1..12))}\ntea", [leftward])
+  tape = lay(leftward, 60.0)
+  marks =
+    tickets[0].heading_glyphs(tape).map(it => it.middle) + corners_in(tickets[0].barcode(tape))
+  expect marks.all(it => tape[tickets[1].start].from.left.x < it.x < 891.0)
+}

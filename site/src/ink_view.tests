@@ -53,8 +53,10 @@ test "turned tickets keep their own paper, with a perforation between them" {
   expect tab.count(css(".stub path[stroke-dasharray][d='M701.0,325.2 701.0,274.8']")) == 1
   expect tab.count(css(".face[fill='#fffdf7'][d^='M891.0,']")) == 1
   expect tab.count(css(".face[fill='#ffeb99'][d^='M701.0,']")) == 1
-  expect first_letter(tab, 1) == "translate(778.5 300.0) rotate(0.0)"
-  expect first_letter(tab, 3) == "translate(603.5 300.0) rotate(0.0)"
+
+  // A turned stub is 50 long, which leaves 5 between the last letter and the perforation.
+  expect first_letter(tab, 1) == "translate(773.5 300.0) rotate(0.0)"
+  expect first_letter(tab, 3) == "translate(598.5 300.0) rotate(0.0)"
 }
 
 test "a ticket that a crossing interrupts turns back" {

@@ -56,6 +56,10 @@ fn need_of(word: Word) -> Need {
   Need { gap, width: stub_of(word) + word.columns() * slices_per_column }
 }
 
-pub fn stub_of(word: Word) -> Int {
+fn stub_of(word: Word) -> Int {
   if word.after == :new_ticket { stub_slices } else { 0 }
+}
+
+pub fn Printed.first_letter(self) -> Int {
+  @start + if @is_turned { @word.columns() * slices_per_column } else { stub_of(@word) }
 }

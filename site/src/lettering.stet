@@ -1,6 +1,6 @@
 // Stands each letter of a printed word on its own slices of the tape.
 import ./geometry { Vector }
-import ./layout { Printed, slices_per_column, stub_of }
+import ./layout { Printed, slices_per_column }
 import ./scripts
 import ./tape { Rib, Slice }
 import ./words { columns_of }
@@ -17,10 +17,8 @@ pub fn Glyph.transform(self) -> Text {
 // Where some print begins on the tape, and whether it runs against the tape from there.
 pub data Baseline { origin: Int, is_turned: Bool }
 
-// This begins at the word's stub, if it has one.
 pub fn baseline_of(printed: Printed) -> Baseline {
-  origin = if printed.is_turned { printed.end } else { printed.start }
-  Baseline { origin, is_turned: printed.is_turned }
+  Baseline { origin: printed.first_letter(), is_turned: printed.is_turned }
 }
 
 // The line across the tape that's `along` slices on, with its left end where the print's top is.
@@ -35,7 +33,7 @@ pub fn Baseline.glyph(self, letter: Str, tape: [Slice], along: F64, share: F64 =
 }
 
 pub fn glyphs(printed: Printed, tape: [Slice]) -> List<Glyph> {
-  var found = List<Glyph>(), at = stub_of(printed.word)
+  var found = List<Glyph>(), at = 0
   baseline = baseline_of(printed)
   letters = printed.word.letters
   for i, letter in letters {

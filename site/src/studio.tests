@@ -67,7 +67,7 @@ test "a poster that was saved with Upright words on opens with Upright tickets o
   )
   tab.reload()
   expect tab.is_checked("Upright tickets")
-  expect first_letter(tab, 1) == "translate(438.5 100.0) rotate(0.0)"
+  expect first_letter(tab, 1) == "translate(433.5 100.0) rotate(0.0)"
 }
 
 test "strokes that are drawn in two tabs at once are both kept" {

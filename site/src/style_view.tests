@@ -39,7 +39,7 @@ test "Upright tickets turns a ticket, until a strip's end interrupts it" {
   draw(tab, [(500, 100), (360, 100)])
   expect first_letter(tab, 1) == "translate(428.5 100.0) rotate(180.0)"
   tab.click("Upright tickets")
-  expect first_letter(tab, 1) == "translate(438.5 100.0) rotate(0.0)"
+  expect first_letter(tab, 1) == "translate(433.5 100.0) rotate(0.0)"
   draw(tab, [(100, 300), (400, 300)])
   expect first_letter(tab, 1) == "translate(428.5 100.0) rotate(180.0)"
 

@@ -1,6 +1,6 @@
 // What makes a line of text look like a restaurant's ticket: a perforation, a numbered tag that
 // points the way to read, a heading and a barcode.
-import ./layout { Layout, Printed, stub_slices }
+import ./layout { Layout, Printed }
 import ./lettering { Baseline, Glyph, baseline_of }
 import ./paper { path }
 import ./room { ink_share }
@@ -19,7 +19,7 @@ pub fn tickets_of(layout: Layout) -> List<Ticket> {
   List.filled_by(lines.size, i => {
     first = lines[i][0]
     next_start = if i + 1 < lines.size { lines[i + 1][0].start } else { layout.room.size }
-    rest = layout.room[first.start + stub_slices..next_start]
+    rest = layout.room[first.first_letter()..next_start]
     clear_slices = rest.find(false) else rest.size
     Ticket { number: i + 1, start: first.start, words: lines[i], clear_slices }
   })
@@ -42,15 +42,15 @@ pub fn Ticket.perforation(self, tape: [Slice]) -> Text {
 }
 
 pub fn Ticket.tag(self, tape: [Slice]) -> Text {
-  // Each corner is a number of slices into the stub, and a share of the way to the tape's edge.
-  corners = [(1.6, 0.4), (7.8, 0.4), (9.6, 0.0), (7.8, -0.4), (1.6, -0.4)]
+  // Each corner is a number of slices from the first letter, and a share of the way to the edge.
+  corners = [(-9.4, 0.4), (-3.2, 0.4), (-1.4, 0.0), (-3.2, -0.4), (-9.4, -0.4)]
   baseline = baseline_of(@words[0])
   path(corners.map(((along, share)) => baseline.rib(tape, along).at(share))) + "Z"
 }
 
 // A number is always upright, or 06 could be read as 90.
 pub fn Ticket.label(self, tape: [Slice]) -> Glyph {
-  baseline_of(@words[0]).glyph(@number.zero_pad(2), tape, 5.1).upright()
+  baseline_of(@words[0]).glyph(@number.zero_pad(2), tape, -5.9).upright()
 }
 
 // Small print takes one slice for each letter, and leaves out the parts that wouldn't fit whole.
@@ -99,13 +99,14 @@ pub fn Ticket.barcode(self, tape: [Slice]) -> Text {
 // the perforation, so there it slides back past the tag.
 fn Ticket.small_print_baseline(self, slices: Int) -> Baseline {
   first = @words[0]
-  if not first.is_turned {
-    return Baseline { origin: first.start + stub_slices, is_turned: false }
-  }
+  if not first.is_turned { return baseline_of(first) }
 
   // Small print reads from left to right, so to face the way that Hebrew does, it ends at the tag.
-  near_tag = max(first.end - stub_slices, @start + 1 + slices)
-  if @is_mostly_right_to_left() { return Baseline { origin: near_tag - slices, is_turned: false } }
+  near_tag = max(first.first_letter(), @start + 1 + slices)
+  if @is_mostly_right_to_left() {
+    return Baseline { origin: near_tag - slices, is_turned: false }
+  }
+
   Baseline { origin: near_tag, is_turned: true }
 }
 

@@ -9,10 +9,12 @@ pub fn turn_upright(ticket: Ticket, tape: [Slice], room: [Bool]) -> Ticket {
   (start, end) = (ticket.start, ticket.words[ticket.words.size - 1].end)
   if room[start..end].has(false) or not is_mostly_upside_down(ticket.words, tape) { return ticket }
 
+  // The stub leaves its first slice behind with the perforation, so that no letter touches that.
+  mirror = start + 1 + end
   words = ticket.words.map(it => Printed {
     word: it.word,
-    start: start + (end - it.end),
-    end: start + (end - it.start),
+    start: mirror - it.end,
+    end: min(mirror - it.start, end),
     is_turned: true,
   })
 

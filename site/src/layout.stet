@@ -14,12 +14,23 @@ pub const stub_slices = 11
 // word runs against the tape, so it begins at `end`.
 pub data Printed { word: Word, start: Size, end: Int, is_turned: Bool = false }
 
-pub data Layout { printed: List<Printed>, queue: List<Word>, room: List<Bool> }
+// Whether the words go the way of the tape, one after another, each with all the slices it needs.
+pub spec fn follow_tape(words: [Printed]) -> Bool {
+  every it in words {
+    not it.is_turned and it.end == it.start + need_of(it.word).width
+  } and every i in 1..words.size { words[i - 1].end <= words[i].start }
+}
+
+pub type Layout {
+  pub readonly printed: List<Printed>,
+  pub readonly queue: List<Word>,
+  pub readonly room: List<Bool>,
+}
+  claim follow_tape(@printed)
 
 pub fn compose(words: [Word], tape: [Slice], sheet: Bounds) -> Layout {
   // Every word is printed or queued, once and in order.
   claim result.printed.map(it => it.word) + result.queue == words
-  claim every i in 1..result.printed.size { result.printed[i - 1].end <= result.printed[i].start }
 
   // A printed word has all the slices that it needs, and each of them can be read.
   claim every it in result.printed {

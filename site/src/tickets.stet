@@ -1,6 +1,6 @@
 // What makes a line of text look like a restaurant's ticket: a perforation, a numbered tag that
 // points the way to read, a heading and a barcode.
-import ./layout { Layout, Printed }
+import ./layout { Layout, Printed, follow_tape }
 import ./lettering { Baseline, Glyph, baseline_of }
 import ./paper { path }
 import ./room { ink_share }
@@ -15,17 +15,28 @@ const barcode_slices = 16
 pub data Ticket { key number: Int, start: Int, words: List<Printed>, clear_slices: Int }
 
 pub fn tickets_of(layout: Layout) -> List<Ticket> {
+  // Each printed word is on one ticket, just where the layout put it.
+  claim result.flat_map(ticket => ticket.words) == layout.printed
+  claim every ticket in result { follow_tape(ticket.words) }
+
   lines = lines_of(layout.printed)
-  List.filled_by(lines.size, i => {
-    first = lines[i][0]
+  var tickets = List<Ticket>()
+  for i, line in lines {
+    first = line[0]
     next_start = if i + 1 < lines.size { lines[i + 1][0].start } else { layout.room.size }
     rest = layout.room[first.first_letter()..next_start]
     clear_slices = rest.find(false) else rest.size
-    Ticket { number: i + 1, start: first.start, words: lines[i], clear_slices }
-  })
+    tickets.push(Ticket { number: i + 1, start: first.start, words: line, clear_slices })
+  }
+
+  tickets
 }
 
 fn lines_of(printed: [Printed]) -> List<List<Printed>> {
+  proved require follow_tape(printed)
+  claim result.flat_map(line => line) == printed
+  claim every line in result { follow_tape(line) }
+
   var lines = List<List<Printed>>()
   for it in printed {
     var line = List<Printed>()

@@ -1,12 +1,38 @@
 // The rule behind Upright tickets. It comes after the layout, and moves a ticket's words only
 // within the slices that they already span.
-import ./layout { Printed }
+import ./layout { Printed, follow_tape }
 import ./lettering { glyphs }
 import ./tape { Slice }
 import ./tickets { Ticket }
 
 pub fn turn_upright(ticket: Ticket, tape: [Slice], room: [Bool]) -> Ticket {
-  (start, end) = (ticket.start, ticket.words[ticket.words.size - 1].end)
+  require not ticket.words.is_empty() and ticket.words[0].word.after == :new_ticket
+  spec from = ticket.words[0].start
+  spec to = ticket.words[ticket.words.size - 1].end
+  spec turns = every at in from..to { room[at] } and is_mostly_upside_down(ticket.words, tape)
+
+  // A ticket keeps its words, and is turned whole or not at all.
+  claim result.words.map(it => it.word) == ticket.words.map(it => it.word)
+  claim if turns {
+    every it in result.words { it.is_turned }
+  } else {
+    identical(result, ticket)
+  }
+
+  // Read against the tape, turned words come one after another.
+  claim if turns and follow_tape(ticket.words) {
+    every i in 1..result.words.size { result.words[i].end <= result.words[i - 1].start }
+  }
+
+  // Each has slices for all its letters, which can be read and were this ticket's already.
+  claim if turns and follow_tape(ticket.words) {
+    every it in result.words {
+      from <= it.start <= it.first_letter() <= it.end <= to
+        and every at in it.start..it.end { room[at] }
+    }
+  }
+
+  (start, end) = (ticket.words[0].start, ticket.words[ticket.words.size - 1].end)
   if room[start..end].has(false) or not is_mostly_upside_down(ticket.words, tape) { return ticket }
 
   // The stub leaves its first slice behind with the perforation, so that no letter touches that.

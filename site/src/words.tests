@@ -25,3 +25,17 @@ test "Japanese breaks between characters, but not before its punctuation" {
 test "joined words read as the text did, with its spacing tidied" {
   expect join(words_of(" two  teas\n\n寿司 ")) == "two teas\n寿司"
 }
+
+test "any kind of line break starts a ticket, and a tab or a space doesn't" {
+  expect words_of("a{each("\n", "\r", "\r\n", "\u{2028}", "\u{2029}")}b")[1].after == :new_ticket
+  expect words_of("a{each(" ", "\t", "\u{a0}", "\u{3000}")}b")[1].after == :space
+}
+
+test "Chinese and both kinds of kana stand alone, but Korean and Russian keep their words" {
+  expect texts_of("x茶すしパン") == ["x", "茶", "す", "し", "パ", "ン"]
+  expect texts_of("김치 чай") == ["김치", "чай"]
+}
+
+test "cutting a text into letters loses nothing" (text: Text) {
+  expect letters_of(text).join("") == text
+}

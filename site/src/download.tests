@@ -38,3 +38,10 @@ test "the PNG is three times the size of the sheet" {
   expect file.body[1..4] == "PNG".bytes
   expect (file.body.be32(16), file.body.be32(20)) == (some(2700), some(3600))
 }
+
+test "a character that an SVG file can't hold is spacing, and doesn't spoil a download" {
+  tab = open_with("a\u{ffff}b\u{1}c\u{fffe}d")
+  draw(tab, [(100, 100), (450, 100)])
+  expect letters_in(download(tab, "SVG, for printing or editing")) == "abcd"
+  expect download(tab, "PNG, for sharing").name == "order-ticket.png"
+}

@@ -126,12 +126,14 @@ table separator(between: Break) -> Str {
   :new_ticket => "\n"
 }
 
-// Control characters count as spacing, since they have no shape and an SVG file can't hold them.
 pub fn is_spacing(letter: Str) -> Bool {
-  ends_line(letter)
-    or unicode.trim(letter).is_empty()
-    or letter < " "
-    or letter is "\u{200b}" | "\u{feff}"
+  ends_line(letter) or unicode.trim(letter).is_empty() or letter.chars.any(c => has_no_shape(c))
+}
+
+// These are the control characters, the zero-width space and the two codes that aren't characters.
+// An SVG file can't even hold some of them.
+fn has_no_shape(c: Char) -> Bool {
+  c < ' ' or c is '\u{7f}'..='\u{9f}' | '\u{200b}' | '\u{fffe}' | '\u{ffff}'
 }
 
 fn ends_line(letter: Str) -> Bool { letter is "\n" | "\r\n" | "\r" | "\u{2028}" | "\u{2029}" }

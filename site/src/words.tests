@@ -39,3 +39,20 @@ test "Chinese and both kinds of kana stand alone, but Korean and Russian keep th
 test "cutting a text into letters loses nothing" (text: Text) {
   expect letters_of(text).join("") == text
 }
+
+// The claims on `split` take on trust what's spacing, so this checks it against Unicode's own list.
+test "spaces and control characters are spacing, and nothing that has a shape is" {
+  var wrong = List<Int>()
+  for code in 0..0x20000 {
+    c = Char.of(code) else continue
+    is_blank = unicode.category(c).label is "Zs" | "Zl" | "Zp" | "Cc"
+      or code is 0x200b | 0xfeff | 0xfffe | 0xffff
+    if is_spacing("{c}") != is_blank { wrong.push(code) }
+  }
+
+  expect wrong == []
+}
+
+test "an accent doesn't hide a character that an SVG file can't hold" {
+  expect texts_of("a\u{ffff}\u{301}b") == ["a", "b"]
+}

@@ -18,6 +18,18 @@ test "words wait in the queue until there's tape for them" {
   expect tab.is_visible("Order up!")
 }
 
+test "the queue marks the word that's next, and keeps the breaks between the rest" {
+  tab = open_with("two eggs crème  brûlée\n\n寿司 x2")
+  draw(tab, [(100, 100), (320, 100)])
+  expect tab.texts(css("#queue mark")) == ["crème"]
+  expect queued(tab) == "crème brûlée 寿司 x2"
+
+  // Reading the text gives a space for a line break, so that's told by the queue's height.
+  two_lines = tab.bounding_box(css("#queue")).height
+  tab.type("Your words", "two eggs crème brûlée x2")
+  expect tab.bounding_box(css("#queue")).height < two_lines * 0.6
+}
+
 // The tape's first whole slice is at x = 109. A stub is 55 long, and a letter or a space is 15.
 test "a word moves along as soon as it's covered, and the one before it stays" {
   tab = open_with("two eggs on rye with butter")

@@ -7,7 +7,13 @@ pub type Break = no_space | space | new_ticket
 // A letter is what a reader sees as one character, such as "é" or a whole emoji.
 pub data Word { after: Break, letters: List<Text> }
 
-pub fn Word.text(self) -> Text { @letters.join("") }
+pub fn Word.text(self) -> Text {
+  claim result == spelling(self)
+
+  @letters.join("")
+}
+
+pub spec fn spelling(word: Word) -> [u8] { word.letters.flat_map(letter => letter.bytes) }
 
 // The printer has a fixed pitch, so a word's width is a count of columns.
 pub fn Word.columns(self) -> Int { @letters.sum(letter => columns_of(letter)) }
@@ -111,13 +117,43 @@ pub fn split(letters: [Text]) -> List<Word> {
 
 // Writes words out again, with a line for each ticket.
 pub fn join(words: [Word]) -> Text {
+  // It has each word once and in order, and nothing else but the breaks between them.
+  claim if words.is_empty() {
+    result.is_empty()
+  } else {
+    result == spelling(words[0]) + written_on(words[1..])
+  }
+
   var text = ""
   for i, word in words {
+    invariant if i == 0 {
+      text.is_empty()
+    } else {
+      text == spelling(words[0]) + written_on(words[1..i])
+    }
+
     if i > 0 { text.add(separator(word.after)) }
     text.add(word.text())
   }
 
   text
+}
+
+// The queue marks the word that's next, and shows this after it.
+pub fn join_after_first(words: [Word]) -> Text {
+  require not words.is_empty()
+  claim result == written_on(words[1..])
+
+  join(words)[words[0].text().size..]
+}
+
+// Each word after the break that comes before it.
+pub spec fn written_on(words: [Word]) -> [u8] {
+  words.flat_map(word => match word.after {
+    :no_space => spelling(word)
+    :space => " " + spelling(word)
+    :new_ticket => "\n" + spelling(word)
+  })
 }
 
 table separator(between: Break) -> Str {

@@ -44,7 +44,7 @@ pub view Queue() {
         <p class="advice">{advice_for(next)}</p>
         <p id="queue" dir="auto" tabindex="0">
           <mark>{next.text()}</mark>
-          {words.join(@queue)[next.text().size..]}
+          {words.join_after_first(@queue)}
         </p>
       } else if @total == 0 {
         <p class="advice">"There's nothing to print. Type or paste some words."</p>

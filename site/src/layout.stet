@@ -3,7 +3,7 @@ import ./quad { Bounds }
 import ./room
 import ./tape { Slice }
 import ./typeset { Need }
-import ./words { Word }
+import ./words { Word, columns_of }
 
 pub const slices_per_column = 3
 
@@ -27,6 +27,9 @@ pub type Layout {
   pub readonly room: List<Bool>,
 }
   claim follow_tape(@printed)
+  claim every it in @printed {
+    it.end <= @room.size and every at in it.start..it.end { @room[at] }
+  }
 
 pub fn compose(words: [Word], tape: [Slice], sheet: Bounds) -> Layout {
   // Every word is printed or queued, once and in order.
@@ -47,6 +50,11 @@ pub fn compose(words: [Word], tape: [Slice], sheet: Bounds) -> Layout {
     }
   }
 
+  // Words that the text keeps apart never run together.
+  claim every i in 1..result.printed.size {
+    words[i].after == :no_space or result.printed[i - 1].end + 3 <= result.printed[i].start
+  }
+
   // Each word takes the first readable place that holds it, and is queued only if there's none.
   claim result.room.size == tape.size
   claim every at in 0..tape.size { result.room[at] == room.is_readable(tape, at, sheet) }
@@ -63,6 +71,12 @@ pub fn compose(words: [Word], tape: [Slice], sheet: Bounds) -> Layout {
 }
 
 fn need_of(word: Word) -> Need {
+  // The claims above rely on this function, so its figures are written out again here. A column of
+  // a letter or a space takes three slices, and a ticket's stub takes eleven.
+  spec stub = if word.after == :new_ticket { 11 } else { 0 }
+  claim result.width == stub + 3 * word.letters.sum(letter => columns_of(letter))
+  claim result.gap == if word.after is :space | :new_ticket { 3 } else { 0 }
+
   gap = if word.after == :no_space { 0 } else { slices_per_column }
   Need { gap, width: stub_of(word) + word.columns() * slices_per_column }
 }

@@ -18,7 +18,12 @@ pub spec fn spelling(word: Word) -> [u8] { word.letters.flat_map(letter => lette
 // The printer has a fixed pitch, so a word's width is a count of columns.
 pub fn Word.columns(self) -> Int { @letters.sum(letter => columns_of(letter)) }
 
-pub fn columns_of(letter: Str) -> Int { unicode.display_width(letter).clamp(1, 2) }
+pub fn columns_of(letter: Str) -> Int {
+  // Even a letter that has no width of its own gets a place.
+  claim 1 <= result <= 2
+
+  unicode.display_width(letter).clamp(1, 2)
+}
 
 pub fn letters_of(text: Str) -> List<Text> {
   var letters = List<Text>()

@@ -56,3 +56,13 @@ test "spaces and control characters are spacing, and nothing that has a shape is
 test "an accent doesn't hide a character that an SVG file can't hold" {
   expect texts_of("a\u{ffff}\u{301}b") == ["a", "b"]
 }
+
+test columns_of {
+  "i"        => 1
+  "ת"        => 1
+  "e\u{301}" => 1
+  "\u{301}"  => 1
+  "寿"       => 2
+  "🇯🇵"       => 2
+  "👩‍🍳"       => 2
+}

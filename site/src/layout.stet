@@ -88,3 +88,9 @@ fn stub_of(word: Word) -> Int {
 pub fn Printed.first_letter(self) -> Int {
   @start + if @is_turned { @word.columns() * slices_per_column } else { stub_of(@word) }
 }
+
+// Whether a word's slices are enough for its letters, and for a stub that comes before them.
+pub spec fn holds_letters(it: Printed) -> Bool {
+  stub = if it.word.after == :new_ticket and not it.is_turned { 11 } else { 0 }
+  it.start + stub + 3 * it.word.letters.sum(letter => columns_of(letter)) <= it.end
+}

@@ -8,8 +8,18 @@ pub fn is_right_to_left(letters: [Text]) -> Bool {
   letters.any(letter => is_in(letter, :hebrew) or is_in(letter, :arabic))
 }
 
+// Whether `shown` is this letter, with at most an invisible joiner on either side.
+pub spec fn is_form_of(shown: Str, letter: Str) -> Bool {
+  shown == letter
+    or shown == joiner + letter
+    or shown == letter + joiner
+    or shown == joiner + letter + joiner
+}
+
 // An Arabic letter's shape depends on its neighbors, which an invisible joiner stands in for.
 pub fn shaped(letters: [Text], at: Int) -> Text {
+  claim is_form_of(result, letters[at])
+
   before = if at > 0 and are_joined(letters[at - 1], letters[at]) { joiner } else { "" }
   after = if at + 1 < letters.size and are_joined(letters[at], letters[at + 1]) {
     joiner

@@ -30,6 +30,26 @@ test "tape that crosses on top takes room away, and tape underneath doesn't" {
   expect stretches([down, across]) == [(109, 589)]
 }
 
+// The ink reaches 25.2 to either side of the middle, and the other tape reaches 30.
+test "tape that lies alongside may cover the margin, but not the edge of the ink" {
+  across: List<(Int, Int)> = [(100, 100), (601, 100)]
+  side = each(-1, 1)
+  expect stretches([across, [(50, 100 + side * 56), (700, 100 + side * 56)]]) == [(109, 589)]
+  expect stretches([across, [(50, 100 + side * 55), (700, 100 + side * 55)]]) == []
+}
+
+test "the margin may hang over any edge of the sheet, but the ink may not" {
+  for (inset, has_room) in [(26, true), (25, false)] {
+    stroke = each(
+      [(100, inset), (400, inset)],
+      [(100, 800 - inset), (400, 800 - inset)],
+      [(inset, 100), (inset, 400)],
+      [(1000 - inset, 100), (1000 - inset, 400)],
+    )
+    expect find(tape.lay(through(stroke), 60.0), sheet).has(true) == has_room
+  }
+}
+
 test "there's no room under a fold's flap" {
   expect stretches([[(100, 100), (600, 100), (399, 100)]]) == [(109, 399)]
 }

@@ -48,6 +48,12 @@ pub fn turn_upright(ticket: Ticket, tape: [Slice], room: [Bool]) -> Ticket {
 }
 
 fn is_mostly_upside_down(words: [Printed], tape: [Slice]) -> Bool {
+  // The claims above rely on this function, so the rule is written out again here. More letters
+  // have to lean over 100°, one way or the other, than don't.
+  spec angles = words.flat_map(word => glyphs(word, tape)).map(letter => letter.degrees)
+  spec leaning = angles.count(angle => angle > 100.0 and angle < 260.0)
+  claim result == (leaning > angles.size - leaning)
+
   letters = words.flat_map(word => glyphs(word, tape))
   letters.count(letter => letter.is_upside_down()) * 2 > letters.size
 }

@@ -27,7 +27,7 @@ pub action save(format: Format) {
   }
 
   Files.download(file)
-  waiting = scene.layout.queue.size
+  waiting = scene.printout.queue.size
   if waiting > 0 {
     toasts.show(
       "Saved without the {waiting.with_noun("word", "words")} in the queue.",

@@ -20,7 +20,7 @@ pub view Ink(theme: Theme) {
     for i, printed in scene.printed key (i, printed.start, printed.is_turned) {
       <g class="word"><Glyphs glyphs={lettering.glyphs(printed, scene.tape)}/></g>
     }
-    for ticket in scene.tickets {
+    for ticket in scene.printout.tickets {
       <Stub ticket={ticket} theme={theme}/>
       if studio.poster.has_small_print { <SmallPrint ticket={ticket}/> }
     }

@@ -18,7 +18,12 @@ pub data Printed { word: Word, start: Size, end: Int, is_turned: Bool = false }
 pub spec fn follow_tape(words: [Printed]) -> Bool {
   every it in words {
     not it.is_turned and it.end == it.start + need_of(it.word).width
-  } and every i in 1..words.size { words[i - 1].end <= words[i].start }
+  } and every i in 1..words.size { words[i - 1].end + space_before(words[i]) <= words[i].start }
+}
+
+// Words that the text keeps apart never run together.
+pub spec fn space_before(it: Printed) -> Int {
+  if it.word.after == :no_space { 0 } else { 3 }
 }
 
 pub type Layout {
@@ -48,11 +53,6 @@ pub fn compose(words: [Word], tape: [Slice], sheet: Bounds) -> Layout {
     if slice.start == :crease or slice.end == :crease or slice.side != :face {
       every it in result.printed { at < it.start or it.end <= at }
     }
-  }
-
-  // Words that the text keeps apart never run together.
-  claim every i in 1..result.printed.size {
-    words[i].after == :no_space or result.printed[i - 1].end + 3 <= result.printed[i].start
   }
 
   // Each word takes the first readable place that holds it, and is queued only if there's none.

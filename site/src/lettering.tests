@@ -1,21 +1,13 @@
 // These tests look at the result as an eye would, without the overlap test that the layout uses.
-import ./layout { compose }
 import ./patterns { Pattern }
 import ./poster { Poster, TapeWidth, tape_along }
+import ./printout
 import ./strokes { through }
 import ./tape { lay }
-import ./tickets { tickets_of }
-import ./upright { turn_upright }
 import ./words { letters_of, split }
 
 fn print(text: Str, tape: [Slice], is_upright: Bool = false) -> List<Printed> {
-  layout = compose(split(letters_of(text)), tape, Poster {}.sheet())
-  tickets = tickets_of(layout)
-  tickets.flat_map(it => if is_upright {
-    turn_upright(it, tape, layout.room).words
-  } else {
-    it.words
-  })
+  printout.print(split(letters_of(text)), tape, Poster {}.sheet(), is_upright).printed()
 }
 
 // A ray from a point inside a shape crosses its outline an odd number of times.

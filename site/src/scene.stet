@@ -1,12 +1,10 @@
 // What's on the sheet at this moment, which includes a stroke that's still being drawn.
-import ./layout { compose }
 import ./paper
 import ./pen
 import ./poster { tape_along }
+import ./printout { print }
 import ./replay
 import ./studio
-import ./tickets { tickets_of }
-import ./upright { turn_upright }
 import ./words { letters_of, split }
 
 pub live width = F64(studio.poster.tape_width)
@@ -16,13 +14,7 @@ live finished_tape = tape_along(replay.strokes, studio.poster.tape_width)
 pub live tape = @finished_tape + tape_along([pen.stroke], studio.poster.tape_width)
 
 live words = split(letters_of(studio.poster.text))
-pub live layout = compose(@words, @tape, studio.poster.sheet())
+pub live printout = print(@words, @tape, studio.poster.sheet(), studio.poster.has_upright_tickets)
 
-pub live tickets = if studio.poster.has_upright_tickets {
-  tickets_of(@layout).map(ticket => turn_upright(ticket, @tape, @layout.room))
-} else {
-  tickets_of(@layout)
-}
-
-pub live printed = @tickets.flat_map(ticket => ticket.words)
-pub live pieces = paper.pieces(@tape, @tickets.map(ticket => ticket.start))
+pub live printed = @printout.printed()
+pub live pieces = paper.pieces(@tape, @printout.tickets.map(ticket => ticket.start))

@@ -48,6 +48,10 @@ pub fn tickets_of(layout: Layout) -> List<Ticket> {
     ticket.number == i + 1 and not ticket.words.is_empty() and ticket.start == ticket.words[0].start
   }
 
+  claim every i in 1..result.size {
+    every it in result[i - 1].words { it.end <= result[i].start }
+  }
+
   // The slices that are left for small print can be read, and aren't the next ticket's.
   claim every ticket in result { is_clear(ticket, layout.room) }
   claim every i in 1..result.size { clear_end(result[i - 1]) <= result[i].start }
@@ -79,6 +83,10 @@ fn lines_of(printed: [Printed]) -> List<List<Printed>> {
   proved require follow_tape(printed)
   claim result.flat_map(line => line) == printed
   claim every line in result { not line.is_empty() and follow_tape(line) }
+  claim every i in 1..result.size {
+    every it in result[i - 1] { it.end <= result[i][0].start }
+  }
+
   claim if starts_line(printed) {
     every line in result { is_one_line(line) }
   }

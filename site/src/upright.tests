@@ -1,17 +1,15 @@
 import ./geometry { Vector }
-import ./layout { compose }
 import ./poster { Poster }
+import ./printout { print }
 import ./strokes { through }
 import ./tape { lay }
-import ./tickets { tickets_of }
 import ./words { letters_of, split }
 
 const leftward = through([(900, 300), (100, 300)])
 
 fn upright_tickets(text: Str, strokes: [List<Vector>]) -> List<Ticket> {
   tape = strokes.flat_map(stroke => lay(stroke, 60.0))
-  layout = compose(split(letters_of(text)), tape, Poster {}.sheet())
-  tickets_of(layout).map(ticket => turn_upright(ticket, tape, layout.room))
+  print(split(letters_of(text)), tape, Poster {}.sheet(), true).tickets
 }
 
 fn turned(text: Str, strokes: [List<Vector>]) -> List<Bool> {

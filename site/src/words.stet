@@ -7,6 +7,9 @@ pub type Break = no_space | space | new_ticket
 // A letter is what a reader sees as one character, such as "é" or a whole emoji.
 pub data Word { after: Break, letters: List<Text> }
 
+// The words of a whole text, the first of which starts a ticket.
+pub type Words = List<Word> where it.is_empty() or it[0].after == :new_ticket
+
 pub fn Word.text(self) -> Text {
   claim result == spelling(self)
 
@@ -74,7 +77,7 @@ spec fn break_before(letters: [Text], starts: [Int], word: Int) -> Break {
   if is_spacing(letters[starts[word] - 1]) { :space } else { :no_space }
 }
 
-pub fn split(letters: [Text]) -> List<Word> {
+pub fn split(letters: [Text]) -> Words {
   // The words end just where the text's do, and each line is one ticket.
   claim are_words_of(result, letters, letters.size)
 

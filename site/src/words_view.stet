@@ -30,8 +30,8 @@ pub view WordsField() {
 }
 
 pub view Queue() {
-  live queue = scene.layout.queue
-  live printed = scene.layout.printed.size
+  live queue = scene.printout.queue
+  live printed = scene.printed.size
   live total = @printed + @queue.size
 
   <section class="printer" class.waiting={not @queue.is_empty()} aria-labelledby="queue-title">

@@ -1,0 +1,114 @@
+// Everything that's printed on the tape or left in the queue. This joins the layout, the tickets
+// and their turning, and claims the page's rules of the result, which is what the page shows.
+import ./layout { Printed, compose, holds_letters, space_before }
+import ./quad { Bounds }
+import ./room { is_readable }
+import ./tape { Slice }
+import ./tickets { Ticket, is_one_line, tickets_of }
+import ./upright { should_turn, turn_upright }
+import ./words { Word, Words }
+
+pub type Printout { pub readonly tickets: List<Ticket>, pub readonly queue: List<Word> }
+
+pub fn Printout.printed(self) -> List<Printed> { @tickets.flat_map(ticket => ticket.words) }
+
+// Whether a word has slices for all its letters, in one unbroken run that can be read.
+pub spec fn is_legible(it: Printed, tape: [Slice], sheet: Bounds) -> Bool {
+  holds_letters(it)
+    and it.end <= tape.size
+    and every at in it.start..it.end { is_readable(tape, at, sheet) }
+}
+
+// Whether the words all run the same way, and follow one another that way with their spaces.
+pub spec fn reads_in_order(words: [Printed]) -> Bool {
+  every i in 1..words.size {
+    (before, after) = (words[i - 1], words[i])
+    gap = if after.is_turned { before.start - after.end } else { after.start - before.end }
+    after.is_turned == before.is_turned and gap >= space_before(after)
+  }
+}
+
+pub fn print(words: Words, tape: [Slice], sheet: Bounds, is_upright: Bool) -> Printout {
+  spec laid_out = compose(words, tape, sheet)
+
+  // Every word is printed or queued, once and in order, and the switch has no say in which.
+  claim result.tickets.flat_map(ticket => ticket.words).map(it => it.word) + result.queue == words
+  claim result.queue == laid_out.queue
+
+  // Each ticket is one line, and can be read in order.
+  claim every i, ticket in result.tickets { ticket.number == i + 1 and is_one_line(ticket.words) }
+  claim every ticket in result.tickets { reads_in_order(ticket.words) }
+  claim every ticket in result.tickets {
+    every it in ticket.words { is_legible(it, tape, sheet) }
+  }
+
+  // Each ticket's words keep to its own stretch of the tape, so no two words share a slice.
+  claim every i, ticket in result.tickets {
+    every it in ticket.words {
+      ticket.start <= it.start
+        and (i + 1 == result.tickets.size or it.end <= result.tickets[i + 1].start)
+    }
+  }
+
+  // With the switch off, every word is just where the layout put it.
+  claim if not is_upright {
+    result.tickets.flat_map(ticket => ticket.words) == laid_out.printed
+  }
+
+  // A ticket is turned just when the switch is on and the rule says so, and otherwise is left
+  // alone.
+  spec plain = tickets_of(laid_out)
+  claim result.tickets.size == plain.size and every i, ticket in result.tickets {
+    if is_upright and should_turn(plain[i].words, tape, laid_out.room) {
+      every it in ticket.words { it.is_turned }
+    } else {
+      identical(ticket, plain[i])
+    }
+  }
+
+  layout = compose(words, tape, sheet)
+  lines = tickets_of(layout)
+  prove every line in lines {
+    every it in line.words { layout.printed.has(it) }
+  }
+
+  prove every line in lines { is_one_line(line.words) }
+  prove every line in lines {
+    every it in line.words { is_legible(it, tape, sheet) }
+  }
+
+  prove every line in lines {
+    every it in line.words { line.start <= it.start }
+  }
+
+  prove lines.flat_map(line => line.words).map(it => it.word) + layout.queue == words
+  if not is_upright { return Printout { tickets: lines, queue: layout.queue } }
+
+  tickets = lines.map(line => turn_upright(line, tape, layout.room))
+  proof same_words(lines, tickets)
+  prove every ticket in tickets {
+    every it in ticket.words { is_legible(it, tape, sheet) }
+  }
+
+  prove every i, ticket in tickets {
+    every it in ticket.words { lines[i].start <= it.start }
+  }
+
+  prove every i in 1..tickets.size {
+    every it in tickets[i - 1].words { it.end <= lines[i].start }
+  }
+
+  Printout { tickets, queue: layout.queue }
+}
+
+proof fn same_words(a: [Ticket], b: [Ticket]) {
+  require a.size == b.size
+  require every i in 0..a.size {
+    a[i].words.map(it => it.word) == b[i].words.map(it => it.word)
+  }
+
+  claim a.flat_map(it => it.words).map(it => it.word)
+    == b.flat_map(it => it.words).map(it => it.word)
+
+  if a.size > 0 { same_words(a[..a.size - 1], b[..b.size - 1]) }
+}

@@ -1,12 +1,13 @@
 // Everything that's printed on the tape or left in the queue. This joins the layout, the tickets
 // and their turning, and claims the page's rules of the result, which is what the page shows.
 import ./layout { Printed, compose, holds_letters, space_before }
+import ./lettering { glyphs, is_centered, letters_keep_to_their_word, run_of }
 import ./quad { Bounds }
 import ./room { is_readable }
 import ./tape { Slice }
 import ./tickets { Ticket, is_one_line, tickets_of }
 import ./upright { should_turn, turn_upright }
-import ./words { Word, Words }
+import ./words { Word, Words, split, without_spacing }
 
 pub type Printout { pub readonly tickets: List<Ticket>, pub readonly queue: List<Word> }
 
@@ -51,9 +52,7 @@ pub fn print(words: Words, tape: [Slice], sheet: Bounds, is_upright: Bool) -> Pr
   }
 
   // With the switch off, every word is just where the layout put it.
-  claim if not is_upright {
-    result.tickets.flat_map(ticket => ticket.words) == laid_out.printed
-  }
+  claim if not is_upright { result.printed() == laid_out.printed }
 
   // A ticket is turned just when the switch is on and the rule says so, and otherwise is left
   // alone.
@@ -111,4 +110,28 @@ proof fn same_words(a: [Ticket], b: [Ticket]) {
     == b.flat_map(it => it.words).map(it => it.word)
 
   if a.size > 0 { same_words(a[..a.size - 1], b[..b.size - 1]) }
+}
+
+// Each letter of the text but its spacing is on the tape or in the queue, once and in order.
+pub proof fn every_letter_appears(letters: [Text], tape: [Slice], sheet: Bounds, is_upright: Bool) {
+  require split(letters) returns _
+  require print(split(letters), tape, sheet, is_upright) returns _
+
+  spec printout = print(split(letters), tape, sheet, is_upright)
+  spec printed = printout.tickets.flat_map(ticket => ticket.words).map(it => it.word)
+  claim printed.flat_map(word => word.letters) + printout.queue.flat_map(word => word.letters)
+    == without_spacing(letters)
+
+  flat_map_join(printed, printout.queue, word => word.letters)
+}
+
+// No letter is on a fold, on the back, under tape or off the sheet.
+pub proof fn every_glyph_can_be_read(it: Printed, tape: [Slice], sheet: Bounds, letter: Size) {
+  require is_legible(it, tape, sheet) and letter < it.word.letters.size
+
+  spec run = run_of(it, letter)
+  claim if glyphs(it, tape) returns shown { is_centered(shown[letter].middle, run, tape) }
+  claim run.from < run.to and every at in run.from..run.to { is_readable(tape, at, sheet) }
+
+  letters_keep_to_their_word(it, letter)
 }

@@ -70,7 +70,7 @@ pub fn compose(words: [Word], tape: [Slice], sheet: Bounds) -> Layout {
   Layout { printed, queue: words[starts.size..], room: readable }
 }
 
-fn need_of(word: Word) -> Need {
+pub fn need_of(word: Word) -> Need {
   // The claims above rely on this function, so its figures are written out again here. A column of
   // a letter or a space takes three slices, and a ticket's stub takes eleven.
   spec stub = if word.after == :new_ticket { 11 } else { 0 }

@@ -70,7 +70,11 @@ pub fn Poster.reshaped(self, shape: Shape) -> Poster {
 }
 
 pub fn tape_along(strokes: [Stroke], width: TapeWidth) -> List<Slice> {
-  strokes.flat_map(stroke => lay(stroke.map(point => point.vector()), F64(width)))
+  strokes.flat_map(stroke => strip_along(stroke, width))
+}
+
+pub fn strip_along(stroke: [Point], width: TapeWidth) -> List<Slice> {
+  lay(stroke.map(point => point.vector()), F64(width))
 }
 
 // A click, or a slip of the hand, would only leave a sliver of paper.

@@ -2,12 +2,20 @@
 import ./patterns { Pattern }
 import ./poster { Poster, TapeWidth, tape_along }
 import ./printout
-import ./strokes { through }
+import ./quad { Bounds }
+import ./strokes { scribbled_poster, through }
 import ./tape { lay }
 import ./words { letters_of, split }
 
-fn print(text: Str, tape: [Slice], is_upright: Bool = false) -> List<Printed> {
-  printout.print(split(letters_of(text)), tape, Poster {}.sheet(), is_upright).printed()
+const wide = Poster {}.sheet()
+
+fn print(
+  text: Str,
+  tape: [Slice],
+  is_upright: Bool = false,
+  sheet: Bounds = wide,
+) -> List<Printed> {
+  printout.print(split(letters_of(text)), tape, sheet, is_upright).printed()
 }
 
 // A ray from a point inside a shape crosses its outline an odd number of times.
@@ -29,14 +37,15 @@ fn corners_of(glyph: Glyph, width: F64) -> List<Vector> {
   [along + up, along - up, up - along, -along - up].map(corner => glyph.middle + corner)
 }
 
-fn expect_legible(tape: [Slice], width: F64) {
+fn expect_legible(tape: [Slice], width: F64, sheet: Bounds = wide) {
   text = "a bowl of soup, to go\n".repeat(20)
-  for printed in print(text, tape)
-      + print(text, tape, is_upright: true).filter(it => it.is_turned) {
+  for printed in print(text, tape, sheet: sheet)
+      + print(text, tape, is_upright: true, sheet: sheet).filter(it => it.is_turned) {
     word = glyphs(printed, tape)
     for corner in word.flat_map(glyph => corners_of(glyph, width)) {
       top = tape.find_last_where(slice => is_inside(corner, slice)) else -1
       expect printed.start <= top < printed.end and tape[top].side == :face
+      expect 0.0 < corner.x < F64(sheet.right) and 0.0 < corner.y < F64(sheet.bottom)
     }
 
     for i in 1..word.size {
@@ -57,6 +66,16 @@ test "and so it is on each pattern, with narrow tape or wide" {
   expect_legible(tape_along(each(Pattern.all).strokes(:wide), width), F64(width))
 }
 
+test "and where several strokes cross, bend and leave the sheet" (seed: u64) {
+  set_time_limit(120s)
+  poster = scribbled_poster(seed)
+  expect_legible(
+    tape_along(poster.strokes, poster.tape_width),
+    F64(poster.tape_width),
+    sheet: poster.sheet(),
+  )
+}
+
 // Wide letters, words with no gap between them, and lines that are read leftward in whole or part.
 const medley = "two eggs on rye\na🥧b to go\nתה חם מאוד\n寿司 x2\nI\nhot תה please\n2 כוסות תה\n"
 
@@ -74,12 +93,10 @@ fn as_seen(glyph: Glyph, tape: [Slice]) -> Seen {
   Seen { letter: glyph.letter, slice: at, way }
 }
 
-fn expect_in_order(tape: [Slice], is_upright: Bool) {
-  var lines = List<List<Glyph>>()
-  for printed in print(medley.repeat(6), tape, is_upright) {
-    if printed.word.after == :new_ticket { lines.push([]) }
-    lines[lines.size - 1].append(glyphs(printed, tape))
-  }
+fn expect_in_order(tape: [Slice], is_upright: Bool, sheet: Bounds = wide) {
+  text = medley.repeat(6)
+  shown = printout.print(split(letters_of(text)), tape, sheet, is_upright)
+  lines = shown.tickets.map(ticket => ticket.words.flat_map(word => glyphs(word, tape)))
 
   var reading = List<Text>()
   for line in lines {
@@ -89,8 +106,10 @@ fn expect_in_order(tape: [Slice], is_upright: Bool) {
     reading.push(seen.sorted_by(it => it.slice * way).map(it => it.letter).join(""))
   }
 
-  plain = words.join(print(medley.repeat(6), tape).map(it => it.word))
-  expect reading.join("\n") == plain.replace(" ", "")
+  // What's read on the tape and then in the queue is the text itself, line for line.
+  is_new_line = not lines.is_empty() and shown.queue.first()?.after == words.Break.new_ticket
+  queued = (if is_new_line { "\n" } else { "" }) + words.join(shown.queue)
+  expect reading.join("\n") + queued.replace(" ", "") == text.trim().replace(" ", "")
 }
 
 test "on any scribble, each ticket reads in order the way that its letters face" (
@@ -104,6 +123,13 @@ test "on any scribble, each ticket reads in order the way that its letters face"
 test "and so it does on each pattern, with narrow tape or wide" {
   width: TapeWidth = each(30, 60, 96)
   expect_in_order(tape_along(each(Pattern.all).strokes(:wide), width), each(false, true))
+}
+
+test "and where there are several strokes" (seed: u64) {
+  set_time_limit(120s)
+  poster = scribbled_poster(seed)
+  tape = tape_along(poster.strokes, poster.tape_width)
+  for is_upright in [false, true] { expect_in_order(tape, is_upright, sheet: poster.sheet()) }
 }
 
 test "a wide letter takes two columns" {

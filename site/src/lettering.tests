@@ -1,4 +1,5 @@
 // These tests look at the result as an eye would, without the overlap test that the layout uses.
+import ./eye { is_inside }
 import ./patterns { Pattern }
 import ./poster { Poster, TapeWidth, tape_along }
 import ./printout
@@ -16,19 +17,6 @@ fn print(
   sheet: Bounds = wide,
 ) -> List<Printed> {
   printout.print(split(letters_of(text)), tape, sheet, is_upright).printed()
-}
-
-// A ray from a point inside a shape crosses its outline an odd number of times.
-fn is_inside(point: Vector, slice: Slice) -> Bool {
-  corners = [slice.from.left, slice.to.left, slice.to.right, slice.from.right]
-  var crossings = 0
-  for i, a in corners {
-    b = corners[(i + 1) % 4]
-    if (a.y > point.y) == (b.y > point.y) { continue }
-    if point.x < a.x + (point.y - a.y) / (b.y - a.y) * (b.x - a.x) { crossings += 1 }
-  }
-
-  crossings % 2 == 1
 }
 
 fn corners_of(glyph: Glyph, width: F64) -> List<Vector> {

@@ -1,7 +1,8 @@
+import ./eye { corners_in }
 import ./geometry { Vector }
 import ./poster { Poster }
 import ./printout { print }
-import ./strokes { through }
+import ./strokes { arc, through }
 import ./tape { lay }
 import ./words { letters_of, split }
 
@@ -32,6 +33,14 @@ test "tape that's within ten degrees of vertical is left alone" {
     == [false, false, true, true, false, false]
 }
 
+// This is what the rule asks for, and README.md gives it as a limit.
+test "on a tight bend, a short ticket can be upside down whether or not it's turned" {
+  tape = lay(arc(70.0, 270)[18..], 60.0)
+  is_upright = each(false, true)
+  word = print(split(letters_of("I")), tape, Poster {}.sheet(), is_upright).printed()[0]
+  expect word.is_turned == is_upright and glyphs(word, tape)[0].is_upside_down()
+}
+
 test "a fold, a crossing, a strip's end or the sheet's edge holds back only the ticket it's in" {
   strokes: List<List<Vector>> = each(
     [through([(1100, 100), (700, 100), (700, 300), (100, 300)])],
@@ -49,13 +58,6 @@ test "as a ticket grows and turns back, the one before it stays put" {
   broken = upright_tickets(text, [short, through([(900, 500), (100, 500)])])
   expect early[0].words[0].is_turned and grown[0] == early[0] and broken[0] == early[0]
   expect early[1].words[0].start < grown[1].words[0].start and not broken[1].words[0].is_turned
-}
-
-fn corners_in(path: Str) -> List<Vector> {
-  path.replace("M", "").replace("Z", " ").words().list().filter_map(corner => {
-    (x, y) = corner.cut(',')
-    Vector { x: try x.to_float(), y: try y?.to_float() }
-  })
 }
 
 // Either way, the tape can be read from x = 109 to 891, and the words take y from 288 to 312.

@@ -1,0 +1,26 @@
+// Helpers that look at a poster as an eye would, without the overlap test that the layout uses.
+import ./geometry { Vector }
+import ./tape { Slice }
+
+// A ray from a point inside a shape crosses its outline an odd number of times.
+pub fn is_within(point: Vector, corners: [Vector]) -> Bool {
+  var crossings = 0
+  for i, a in corners {
+    b = corners[(i + 1) % corners.size]
+    if (a.y > point.y) == (b.y > point.y) { continue }
+    if point.x < a.x + (point.y - a.y) / (b.y - a.y) * (b.x - a.x) { crossings += 1 }
+  }
+
+  crossings % 2 == 1
+}
+
+pub fn is_inside(point: Vector, slice: Slice) -> Bool {
+  is_within(point, [slice.from.left, slice.to.left, slice.to.right, slice.from.right])
+}
+
+pub fn corners_in(path: Str) -> List<Vector> {
+  path.replace("M", "").replace("Z", " ").words().list().filter_map(corner => {
+    (x, y) = corner.cut(',')
+    Vector { x: try x.to_float(), y: try y?.to_float() }
+  })
+}

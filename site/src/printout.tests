@@ -1,0 +1,79 @@
+import ./eye { corners_in, is_inside }
+import ./lettering { Glyph }
+import ./poster { Poster, tape_along }
+import ./strokes { scribbled_poster }
+import ./words { letters_of }
+
+// The tickets are long and short, and read either way.
+const orders = "two eggs on rye\nI\nתה חם מאוד\n寿司 x2\nא\nhot תה\npie\n".repeat(5)
+
+fn printout_of(poster: Poster, is_upright: Bool) -> Printout {
+  tape = tape_along(poster.strokes, poster.tape_width)
+  print(split(letters_of(orders)), tape, poster.sheet(), is_upright)
+}
+
+// Ink is painted over all of the paper, so a stray mark would show on the back or on other tape.
+test "a ticket's tag and small print are on its own paper, face up and in plain view" (seed: u64) {
+  set_time_limit(120s)
+  poster = scribbled_poster(seed)
+  tape = tape_along(poster.strokes, poster.tape_width)
+  tickets = printout_of(poster, each(false, true)).tickets
+  for i, ticket in tickets {
+    end = tickets.get(i + 1)?.start else tape.size
+    letters = ticket.heading_glyphs(tape) + [ticket.label(tape)]
+    shapes = corners_in(ticket.tag(tape)) + corners_in(ticket.barcode(tape))
+    for mark in shapes + letters.map(it => it.middle) {
+      top = tape.find_last_where(slice => is_inside(mark, slice)) else -1
+      expect ticket.start <= top < end and tape[top].side == :face
+      expect 0.0 < mark.x < F64(poster.shape.width) and 0.0 < mark.y < F64(poster.shape.height)
+    }
+  }
+}
+
+// A letter that leans over 100° either way has its top pointing more than 10° below the horizon.
+fn share_upside_down(ticket: Ticket, tape: [Slice]) -> F64 {
+  letters = ticket.words.flat_map(word => glyphs(word, tape))
+  fallen = letters.count(it => it.degrees.to_radians().cos() < -(10.0.to_radians().sin()))
+  F64(fallen) / F64(letters.size)
+}
+
+// It keeps within 9° of the way that it sets out.
+fn is_nearly_straight(stretch: [Slice]) -> Bool {
+  stretch.all(slice => slice.to.forward().along(stretch[0].from.forward()) > 0.988)
+}
+
+test "just the unbroken, upside-down tickets turn, and straight ones come upright" (seed: u64) {
+  set_time_limit(120s)
+  poster = scribbled_poster(seed)
+  tape = tape_along(poster.strokes, poster.tape_width)
+  readable = room.find(tape, poster.sheet())
+  upright = printout_of(poster, true).tickets
+  for i, plain in printout_of(poster, false).tickets {
+    end = plain.words[plain.words.size - 1].end
+    is_unbroken = not readable[plain.start..end].has(false)
+    if is_unbroken and share_upside_down(plain, tape) > 0.5 {
+      expect upright[i].words.all(it => it.is_turned)
+      if is_nearly_straight(tape[plain.start..end]) {
+        expect share_upside_down(upright[i], tape) < 0.5
+      }
+    } else {
+      expect upright[i] == plain
+    }
+  }
+}
+
+test "a new stroke leaves turned tickets alone, up to the first one that it touches" (seed: u64) {
+  set_time_limit(120s)
+  poster = scribbled_poster(seed)
+  earlier = Poster { ..poster, strokes: poster.strokes[..poster.strokes.size - 1] }
+  readable = room.find(tape_along(poster.strokes, poster.tape_width), poster.sheet())
+  was_readable = room.find(tape_along(earlier.strokes, poster.tape_width), poster.sheet())
+  (before, after) = (printout_of(earlier, true).tickets, printout_of(poster, true).tickets)
+
+  // The last ticket may grow onto the new tape.
+  for i in 1..before.size {
+    end = before[i].start
+    if readable[..end] != was_readable[..end] { break }
+    expect after[i - 1].words == before[i - 1].words
+  }
+}

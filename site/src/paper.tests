@@ -1,5 +1,8 @@
-import ./strokes { through }
-import ./tape { lay }
+import ./poster { tape_along }
+import ./printout { print }
+import ./strokes { scribbled_poster, through }
+import ./tape { Side, lay }
+import ./words { letters_of, split }
 
 test "each slice is painted once and casts one shadow, in order" (points: [(u8, u8)]) {
   tape = lay(through(points.map(((x, y)) => (Int(x) * 3, Int(y) * 3))), 60.0)
@@ -7,6 +10,24 @@ test "each slice is painted once and casts one shadow, in order" (points: [(u8, 
   expect cut.flat_map(piece => piece.slices) == tape
   expect cut.flat_map(piece => piece.casting) == tape
   expect cut.all(piece => piece.slices.size <= 28)
+}
+
+// A piece is painted as its first slice says, so the rest have to agree with that one.
+test "with several strokes and tickets, each piece has one side and one ticket" (seed: u64) {
+  poster = scribbled_poster(seed)
+  tape = tape_along(poster.strokes, poster.tape_width)
+  text = "two eggs\ntea\n".repeat(20)
+  starts = print(split(letters_of(text)), tape, poster.sheet(), false).tickets.map(it => it.start)
+  cut = pieces(tape, starts)
+  expect cut.flat_map(piece => piece.slices) == tape
+  for piece in cut {
+    side = piece.slices[0].side
+    for i, slice in piece.slices {
+      expect slice.side == if side is :curl(_) { Side.curl(i) } else { side }
+      expect i == 0 or slice.start == :flat
+      expect piece.ticket == starts.count(start => start <= piece.start + i)
+    }
+  }
 }
 
 test "a piece ends where a ticket starts" {

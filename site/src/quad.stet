@@ -94,12 +94,14 @@ spec fn is_before(near: Quad, far: Quad, direction: Vector) -> Bool {
   }
 }
 
-// Whether a line that's parallel to one of the sides of `a` passes between the two.
+// Whether a line that's parallel to this side of `a` passes between the two.
+spec fn is_parted_at(a: Quad, b: Quad, side: Size) -> Bool {
+  across = (a.corners[(side + 1) % 4] - a.corners[side % 4]).leftward()
+  is_before(a, b, across) or is_before(b, a, across)
+}
+
 spec fn is_parted_from(a: Quad, b: Quad) -> Bool {
-  any side in 0..4 {
-    across = (a.corners[(side + 1) % 4] - a.corners[side]).leftward()
-    is_before(a, b, across) or is_before(b, a, across)
-  }
+  any side in 0..4 { is_parted_at(a, b, side) }
 }
 
 // A dented or twisted quad may be said to overlap one that it only comes close to.
@@ -120,9 +122,15 @@ fn Quad.has_side_clear_of(self, other: Quad) -> Bool {
   claim result == is_parted_from(self, other)
 
   for i in 0..4 {
+    invariant every side in 0..i { not is_parted_at(self, other, side) }
+
     outward = (@corners[(i + 1) % 4] - @corners[i]).leftward()
     (low, high) = extent(@corners, outward)
     (other_low, other_high) = extent(other.corners, outward)
+
+    // These steps keep the proof quick.
+    prove (high < other_low) == is_before(self, other, outward)
+    prove (other_high < low) == is_before(other, self, outward)
     if high < other_low or other_high < low { return true }
   }
 
@@ -134,6 +142,8 @@ fn extent(corners: [Vector; 4], direction: Vector) -> (F64, F64) {
     every it in corners { result.0 <= it.along(direction) <= result.1 }
       and any it in corners { result.0 == it.along(direction) }
       and any it in corners { result.1 == it.along(direction) }
+  } else {
+    result.0.is_nan() and result.1.is_nan()
   }
 
   var low = F64.infinity(), high = -F64.infinity()

@@ -70,7 +70,14 @@ fn is_uncovered(ink: Quad, paper: [Quad], bundles: [Bounds], from: Int) -> Bool 
 
   var at = from
   while at < paper.size {
+    invariant every passed in from..min(at, paper.size) { not ink.overlaps(paper[passed]) }
+
     if not ink.bounds.meets(bundles[at / bundle_size]) {
+      // Each slice's box is inside its bundle's, so none of them meets the ink's either.
+      prove every skipped in at..min((at / bundle_size + 1) * bundle_size, paper.size) {
+        not ink.bounds.meets(paper[skipped].bounds)
+      }
+
       at = (at / bundle_size + 1) * bundle_size
     } else if ink.overlaps(paper[at]) {
       return false

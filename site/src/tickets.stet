@@ -76,6 +76,8 @@ pub fn tickets_of(layout: Layout) -> List<Ticket> {
     tickets.push(Ticket { number: i + 1, start: first.start, words: line, clear_slices })
   }
 
+  // This step keeps the proof quick.
+  proof flat_map_same(tickets, ticket => ticket.words, lines, line => line)
   tickets
 }
 

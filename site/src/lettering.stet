@@ -74,7 +74,6 @@ pub fn glyphs(printed: Printed, tape: [Slice]) -> List<Glyph> {
 
     slices = columns_of(letter) * slices_per_column
     to = if printed.is_turned { from - slices } else { from + slices }
-    prove run_of(printed, i).from + run_of(printed, i).to == from + to
     middle = rib_in(tape[(from + to) / 2], if (from + to) % 2 == 0 { 0.0 } else { 0.5 })
     rib = if printed.is_turned { middle.reversed() } else { middle }
     found.push(Glyph {

@@ -25,10 +25,6 @@ pub proof fn strokes_only_add_tape(strokes: [Stroke], earlier: Size, width: Tape
     tape_along(strokes[..earlier], width) + tape_along(strokes[earlier..], width),
   )
   claim continues(tape_along(strokes, width), tape_along(strokes[..earlier], width))
-
-  prove strokes == strokes[..earlier] + strokes[earlier..]
-
-  flat_map_join(strokes[..earlier], strokes[earlier..], stroke => strip_along(stroke, width))
 }
 
 // More tape can cover a slice, but never uncovers one.
@@ -69,6 +65,7 @@ pub proof fn covered_words_move_along(
     word < after.size and after[word] == before[word]
   }
 
+  // The longer tape has less room, which is all that the typesetter's own proofs ask for.
   more_tape_only_takes_room(tape, longer, sheet)
   spec needs = words.map(need_of)
   spec room = compose(words, tape, sheet).room

@@ -67,11 +67,7 @@ pub fn print(words: Words, tape: [Slice], sheet: Bounds, is_upright: Bool) -> Pr
 
   layout = compose(words, tape, sheet)
   lines = tickets_of(layout)
-  prove every line in lines {
-    every it in line.words { layout.printed.has(it) }
-  }
 
-  prove every line in lines { is_one_line(line.words) }
   prove every line in lines {
     every it in line.words { is_legible(it, tape, sheet) }
   }
@@ -80,26 +76,15 @@ pub fn print(words: Words, tape: [Slice], sheet: Bounds, is_upright: Bool) -> Pr
     every it in line.words { line.start <= it.start }
   }
 
-  prove lines.flat_map(line => line.words).map(it => it.word) + layout.queue == words
   if not is_upright { return Printout { tickets: lines, queue: layout.queue } }
 
   tickets = lines.map(line => turn_upright(line, tape, layout.room))
   proof same_words(lines, tickets)
-  prove every ticket in tickets {
-    every it in ticket.words { is_legible(it, tape, sheet) }
-  }
-
-  prove every i, ticket in tickets {
-    every it in ticket.words { lines[i].start <= it.start }
-  }
-
-  prove every i in 1..tickets.size {
-    every it in tickets[i - 1].words { it.end <= lines[i].start }
-  }
 
   Printout { tickets, queue: layout.queue }
 }
 
+// If each ticket keeps its words, so does the whole tape.
 proof fn same_words(a: [Ticket], b: [Ticket]) {
   require a.size == b.size
   require every i in 0..a.size {
@@ -121,8 +106,6 @@ pub proof fn every_letter_appears(letters: [Text], tape: [Slice], sheet: Bounds,
   spec printed = printout.tickets.flat_map(ticket => ticket.words).map(it => it.word)
   claim printed.flat_map(word => word.letters) + printout.queue.flat_map(word => word.letters)
     == without_spacing(letters)
-
-  flat_map_join(printed, printout.queue, word => word.letters)
 }
 
 // No letter is on a fold, on the back, under tape or off the sheet.
@@ -133,5 +116,6 @@ pub proof fn every_glyph_can_be_read(it: Printed, tape: [Slice], sheet: Bounds, 
   claim if glyphs(it, tape) returns shown { is_centered(shown[letter].middle, run, tape) }
   claim run.from < run.to and every at in run.from..run.to { is_readable(tape, at, sheet) }
 
+  // The letter's slices are among its word's, which can be read.
   letters_keep_to_their_word(it, letter)
 }

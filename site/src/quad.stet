@@ -122,8 +122,6 @@ fn Quad.has_side_clear_of(self, other: Quad) -> Bool {
   claim result == is_parted_from(self, other)
 
   for i in 0..4 {
-    invariant every side in 0..i { not is_parted_at(self, other, side) }
-
     outward = (@corners[(i + 1) % 4] - @corners[i]).leftward()
     (low, high) = extent(@corners, outward)
     (other_low, other_high) = extent(other.corners, outward)

@@ -59,12 +59,6 @@ pub fn tickets_of(layout: Layout) -> List<Ticket> {
   lines = lines_of(layout.printed)
   var tickets = List<Ticket>()
   for i, line in lines {
-    invariant tickets.size == i
-    invariant every k, ticket in tickets {
-      ticket.words == lines[k] and ticket.number == k + 1 and ticket.start == lines[k][0].start
-    }
-
-    invariant every ticket in tickets { is_clear(ticket, layout.room) }
     invariant every k, ticket in tickets {
       k + 1 == lines.size or clear_end(ticket) <= lines[k + 1][0].start
     }

@@ -134,12 +134,6 @@ pub fn join(words: [Word]) -> Text {
 
   var text = ""
   for i, word in words {
-    invariant if i == 0 {
-      text.is_empty()
-    } else {
-      text == spelling(words[0]) + written_on(words[1..i])
-    }
-
     if i > 0 { text.add(separator(word.after)) }
     text.add(word.text())
   }

@@ -1,3 +1,4 @@
+import ./geometry { Vector }
 import ./strokes { through }
 import ./tape { lay }
 import ./words { letters_of, split }
@@ -24,6 +25,21 @@ test "a covered word moves along with those after it, and pushes the last into t
   crossed = layout_of(text, [across, [(300, 60), (300, 145)]])
   expect spans(crossed) == [(1, 21), (46, 58), (61, 67), (70, 79), (82, 94)]
   expect crossed.queue.map(word => word.text()) == ["butter"]
+}
+
+// The stroke goes along y = 300, up and round, and then down across itself at x = 300.
+test "a stroke that loops back over its own word moves that word along too" {
+  loop_back = List.filled_by(91, i => {
+    angle = F64(i * 3).to_radians()
+    Vector { x: 400.0 + 100.0 * angle.sin(), y: 200.0 + 100.0 * angle.cos() }
+  })
+
+  stroke = through([(100, 300)]) + loop_back
+  text = split(letters_of("two eggs on rye"))
+  expect spans(compose(text, lay(stroke, 60.0), sheet)) == [(1, 21), (24, 36), (39, 45), (48, 57)]
+
+  crossed = compose(text, lay(stroke + through([(300, 400)]), 60.0), sheet)
+  expect spans(crossed) == [(1, 21), (46, 58), (61, 67), (70, 79)]
 }
 
 test "with no tape, every word waits" { expect layout_of("two eggs", []).queue.size == 2 }

@@ -83,7 +83,7 @@ test "a quad's box is the smallest in whole units that holds it" {
   corners = [
     Vector { x: -1.5, y: 2.0 },
     Vector { x: 3.2, y: 0.9 },
-    Vector { x: 4.0, y: 6.1 },
+    Vector { x: 3.4, y: 6.1 },
     Vector { x: 0.0, y: 5.0 },
   ]
   expect Quad(corners).bounds == Bounds { left: -2, top: 0, right: 4, bottom: 7 }

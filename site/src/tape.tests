@@ -1,4 +1,5 @@
-import ./strokes { arc, is_near, through }
+import ./poster { strip_along }
+import ./strokes { arc, is_near, scribbled_poster, through }
 
 // The sides that show, from one end of the tape to the other.
 fn sides(corners: [(Int, Int)]) -> Text {
@@ -67,4 +68,16 @@ test "drawing on doesn't move the tape that's well behind the pen" (points: [(u8
   (before, after) = (lay(stroke[..6], 60.0), lay(stroke, 60.0))
   settled = max(before.size - 80, 0)
   expect before[..settled] == after[..settled]
+}
+
+// The proofs about moving along cover a new stroke, so this is what they rest on within a stroke.
+test "nor does it on a curving stroke, with tape of any width" (seed: u64) {
+  poster = scribbled_poster(seed)
+  stroke = poster.strokes[0]
+  whole = strip_along(stroke, poster.tape_width)
+  for drawn in 2..stroke.size by 7 {
+    early = strip_along(stroke[..drawn], poster.tape_width)
+    settled = max(early.size - 80, 0)
+    expect early[..settled] == whole[..settled]
+  }
 }

@@ -1,4 +1,4 @@
-// Puts the words and the tape together. The page's main rules are claimed here.
+// Puts the words and the tape together, before they're made into tickets.
 import ./quad { Bounds }
 import ./room
 import ./tape { Slice }

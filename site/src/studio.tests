@@ -49,6 +49,14 @@ test "Undo brings back words that a sample replaced, and takes back typing all a
   expect tab.value("Your words") == Sample.lunch.text and tab.is_disabled("Undo")
 }
 
+test "Undo brings back words that were typed and then typed over" {
+  tab = open_still()
+  tab.type("Your words", "my own poem")
+  tab.type("Your words", "k")
+  tab.click("Undo")
+  expect tab.value("Your words") == "my own poem"
+}
+
 test "the poster outlasts a reload" {
   tab = open_with("two eggs")
   draw(tab, first_strip)

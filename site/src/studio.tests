@@ -1,3 +1,4 @@
+import random
 import test_tabs { css }
 import ./gestures { draw, first_letter, open_still, open_with, printed, start_drawing }
 
@@ -55,6 +56,44 @@ test "Undo brings back words that were typed and then typed over" {
   tab.type("Your words", "k")
   tab.click("Undo")
   expect tab.value("Your words") == "my own poem"
+}
+
+// Adds letters, erases some, or types over several. Each step adds a letter of its own.
+fn edited(text: Str, edit rng: random.Rng, step: Int) -> Text {
+  from = rng.below(text.size + 1)
+  to = min(from + [0, 0, 0, 1, 1, 2, 5, 99][rng.below(8)], text.size)
+  adds = to == from or (to - from > 1 and rng.chance(0.5))
+  added = if adds { "abcdefghijklmnop"[step..step + 1] } else { "" }
+  text[..from] + added.repeat(3) + text[to..]
+}
+
+fn has_in_order(whole: Str, part: Str) -> Bool {
+  var found = 0
+  for byte in whole.bytes {
+    if found < part.size and part[found] == byte { found += 1 }
+  }
+
+  found == part.size
+}
+
+test "however the words are edited, Undo can bring back each version of them" {
+  set_time_limit(120s)
+  var rng = random.new(u64(each(0..6)))
+  tab = open_with("")
+  var written = List<Text>()
+  for step in 0..16 {
+    written.push(edited(written.last() else "", edit rng, step))
+    tab.press_in("Your words", "ctrl+a")
+    tab.paste("Your words", written[step])
+  }
+
+  var reached: List<Text> = [tab.value("Your words")]
+  while not tab.is_disabled("Undo") {
+    tab.click("Undo")
+    reached.push(tab.value("Your words"))
+  }
+
+  expect written.filter(text => not reached.any(it => has_in_order(it, text))) == []
 }
 
 test "the poster outlasts a reload" {

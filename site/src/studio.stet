@@ -2,6 +2,7 @@
 // undone.
 import storage
 import extra/undo { History }
+import ./edits { edit_between }
 import ./patterns { Pattern }
 import ./poster { Poster, Shape, Stroke, TapeWidth }
 import ./samples { Sample }
@@ -16,6 +17,7 @@ pub live poster = @saved.value
 
 pub var history = History<Poster>.new(max_steps: 200)
 var burst: Burst? = none
+var has_just_added_text = false
 
 fn opening_poster() -> Poster {
   (width, height) = Window.size()
@@ -23,7 +25,16 @@ fn opening_poster() -> Poster {
   Poster { text: Sample.lunch.text, strokes: Pattern.tangle.strokes(shape), shape, tape_width }
 }
 
-pub fn type_text(text: Str) { change_to(Poster { ..@poster, text }, part_of: :typing) }
+pub fn type_text(text: Str) {
+  if text == @poster.text { return }
+
+  // What was just typed isn't in the history yet, so erasing has to start a step of its own.
+  typed = edit_between(@poster.text, text)
+  if typed.erases and @has_just_added_text { end_burst() }
+  @has_just_added_text = typed.adds
+  change_to(Poster { ..@poster, text }, part_of: :typing)
+}
+
 pub fn use_sample(sample: Sample) { change_to(Poster { ..@poster, text: sample.text }) }
 
 pub fn add_stroke(stroke: Stroke) { set_strokes(@poster.strokes + [stroke]) }

@@ -112,3 +112,10 @@ test "a word that's too long for any stretch holds up the queue, which says why"
   draw(tab, [(100, 600), (700, 600)])
   expect (printed(tab), queued(tab)) == ("supercalifragilistic pie", "")
 }
+
+test "soft hyphens and direction marks leave no hole in a word, and make no empty ticket" {
+  tab = open_with("Do\u{ad}nau\n\u{200e}\n\u{200e}tea")
+  draw(tab, [(100, 100), (900, 100)])
+  expect tab.texts(css(".stub")) == ["01", "02"]
+  expect tab.texts(css(".word text")) == ["D", "o", "n", "a", "u", "t", "e", "a"]
+}

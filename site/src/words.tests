@@ -53,6 +53,26 @@ test "spaces and control characters are spacing, and nothing that has a shape is
   expect wrong == []
 }
 
+fn outline_of(text: Str) -> List<(Break, Int)> {
+  words_of(text).map(word => (word.after, word.columns()))
+}
+
+// Unicode lists these as ignorable. The zero-width space is one, but it's there to part words, and
+// the few that are letters are drawn as blanks.
+test "a character that can't be seen changes no word, gap or ticket, wherever it is" {
+  var wrong = List<Text>()
+  (text, places) = ("to go \n\ntea", [0, 1, 2, 3, 6, 7, 8, 11])
+  for code in 0..0xe1000 {
+    c = Char.of(code) else continue
+    if not unicode.is_default_ignorable(c) or unicode.is_letter(c) or code == 0x200b { continue }
+    if places.any(at => outline_of("{text[..at]}{c}{text[at..]}") != outline_of(text)) {
+      wrong.push(code.hex(4))
+    }
+  }
+
+  expect wrong == []
+}
+
 test "an accent doesn't hide a character that an SVG file can't hold" {
   expect texts_of("a\u{ffff}\u{301}b") == ["a", "b"]
 }

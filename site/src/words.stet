@@ -28,10 +28,20 @@ pub fn columns_of(letter: Str) -> Int {
   unicode.display_width(letter).clamp(1, 2)
 }
 
+// An invisible character stays with the letter that it belongs to, as an emoji's joiner does. One
+// that stands by itself is left out, or it would print as a hole.
 pub fn letters_of(text: Str) -> List<Text> {
   var letters = List<Text>()
-  for letter in unicode.graphemes(text) { letters.push(letter) }
+  for letter in unicode.graphemes(text) {
+    if not letter.chars.all(c => is_invisible(c)) { letters.push(letter) }
+  }
+
   letters
+}
+
+// These are the soft hyphen, the direction marks and the like. A zero-width space is spacing.
+fn is_invisible(c: Char) -> Bool {
+  unicode.is_default_ignorable(c) and not unicode.is_letter(c) and c != '\u{200b}'
 }
 
 pub spec fn without_spacing(letters: [Text]) -> [Text] {
@@ -165,7 +175,13 @@ table separator(between: Break) -> Str {
 }
 
 pub fn is_spacing(letter: Str) -> Bool {
-  ends_line(letter) or unicode.trim(letter).is_empty() or letter.chars.any(c => has_no_shape(c))
+  ends_line(letter) or is_space(letter) or letter.chars.any(c => has_no_shape(c))
+}
+
+// A space may have something invisible stuck to it.
+fn is_space(letter: Str) -> Bool {
+  rest = unicode.trim(letter)
+  rest != letter and rest.chars.all(c => is_invisible(c))
 }
 
 // These are the control characters, the zero-width space and the two codes that aren't characters.

@@ -36,8 +36,11 @@ test "Chinese and both kinds of kana stand alone, but Korean and Russian keep th
   expect texts_of("김치 чай") == ["김치", "чай"]
 }
 
-test "cutting a text into letters loses nothing" (text: Text) {
-  expect letters_of(text).join("") == text
+test "cutting a text into letters loses nothing that can be seen" (text: Text) {
+  visible = unicode.split_where(text, c => unicode.is_default_ignorable(c)).join("")
+  kept = letters_of(text).join("")
+  expect unicode.split_where(kept, c => unicode.is_default_ignorable(c)).join("") == visible
+  expect letters_of(visible).join("") == visible
 }
 
 // The claims on `split` take on trust what's spacing, so this checks it against Unicode's own list.

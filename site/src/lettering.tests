@@ -133,3 +133,9 @@ test "Hebrew is upright on tape that runs from right to left" {
   expect word.map(glyph => glyph.transform())
     == ["translate(428.5 100.0) rotate(0.0)", "translate(413.5 100.0) rotate(0.0)"]
 }
+
+test "a pepper takes two columns, even without the mark that asks for a picture" {
+  tape = lay(through([(100, 100), (500, 100)]), 60.0)
+  word = glyphs(print("a\u{1f336}b", tape)[0], tape)
+  expect word.map(glyph => glyph.middle.x.to_fixed(1)) == ["171.5", "194.0", "216.5"]
+}

@@ -1,5 +1,7 @@
 import test_tabs { BrowserTab, css }
+import unicode
 import ./gestures { download, draw, first_letter, open_still, open_with, queued }
+import ./words { columns_of }
 
 with test_tabs
 
@@ -92,4 +94,29 @@ test "on the opening poster, ticket 06 is turned, but not 07, which has a fold" 
   expect degrees < 10.0
   expect first_letter(tab, 25) == whatever
   expect tab.texts(css("#tally")) == ["41 of 41 words printed"]
+}
+
+// This measures the letters as the browser draws them. The other emoji are wide by anyone's count.
+test "no emoji is drawn wider than the columns that it's given" {
+  ranges = unicode.property_ranges("Emoji") else panic("Unicode lists its emoji")
+  var letters: List<Text> = ["x"]
+  for range in ranges.chunks(2) {
+    for code in range[0]..=range[1] {
+      c = Char.of(code) else continue
+      if unicode.char_width(c) == 1 { letters.push("{c}") }
+    }
+  }
+
+  tab = open_with(letters.join(" "))
+  tab.type("Tape width", "30")
+  for y in 50..450 by 50 { draw(tab, [(20, y), (1180, y)]) }
+  boxes = tab.bounding_boxes(css(".word text"))
+  expect letters.size > 200 and boxes.size == letters.size
+
+  var too_wide = ""
+  for i, letter in letters {
+    if boxes[i].width > boxes[0].width * F64(columns_of(letter)) * 1.1 { too_wide.add(letter) }
+  }
+
+  expect too_wide == ""
 }

@@ -25,7 +25,19 @@ pub fn columns_of(letter: Str) -> Int {
   // Even a letter that has no width of its own gets a place.
   claim 1 <= result <= 2
 
+  if letter.chars.any(c => may_be_picture(c)) { return 2 }
   unicode.display_width(letter).clamp(1, 2)
+}
+
+// This has the first and last code of each range.
+const emoji: List<Int> = unicode.property_ranges("Emoji") else panic("Unicode lists its emoji")
+
+// A terminal takes many emoji as narrow, but a browser draws any that its font lacks as a picture.
+// Fonts do have the early ones, such as the digits and "©".
+fn may_be_picture(c: Char) -> Bool {
+  if c < '\u{2300}' { return false }
+  passed = emoji.partition_point(code => code < Int(c))
+  passed % 2 == 1 or emoji.get(passed) == Int(c)
 }
 
 // An invisible character stays with the letter that it belongs to, as an emoji's joiner does. One

@@ -82,6 +82,8 @@ test "an accent doesn't hide a character that an SVG file can't hold" {
 
 test columns_of {
   "i"        => 1
+  "7"        => 1
+  "©"        => 1
   "ת"        => 1
   "e\u{301}" => 1
   "\u{301}"  => 1

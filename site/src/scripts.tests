@@ -29,3 +29,28 @@ const mem = "\u{5dd}"
 test "a number in a Hebrew word keeps its order, and brackets open inward" {
   expect seen("{bet}-25 ({het}{mem})") == "({mem}{het}) 25-{bet}"
 }
+
+// Each of these looks the same in a right-to-left word as it does by itself.
+const samples: List<Text> = [
+  "7 25 3.50 19:30 1,000 10-12 50% $5 30° \u{662}\u{665} \u{662}\u{66b}\u{665}",
+  "Wi-Fi MP3 café чай (25) [ab] \{12} <ab> «ab» ‹ab› ? 🥧",
+].flat_map(row => row.words().list().map(word => Text(word)))
+
+type Sample = Int where 0 <= it < samples.size
+
+test "whatever is set between right-to-left letters reads as it was typed" (chosen: [Sample; 4]) {
+  var typed: Text = bet, expected: Text = bet
+  for i, sample in chosen {
+    letter = ["\u{62f}", het, "\u{631}", mem][i]
+    typed.add(samples[sample] + letter)
+    expected = letter + samples[sample] + expected
+  }
+
+  expect seen(typed) == expected
+}
+
+test "and so it does at either end of the word, with a stop after it" {
+  sample = each(samples)
+  expect seen("{sample}{bet}.") == ".{bet}{sample}"
+  expect seen("{bet}-{sample}.") == ".{sample}-{bet}"
+}

@@ -35,10 +35,35 @@ pub fn Baseline.glyph(self, letter: Str, tape: [Slice], along: F64, share: F64 =
 // The slices from `from` up to `to`.
 pub spec data Run { from: Int, to: Int }
 
+// The letters of the insert that this one is in, from one index up to another. Any other letter is
+// a span by itself.
+fn span_around(inserts: [Bool], at: Int) -> (Size, Size) {
+  require 0 <= at < inserts.size
+  claim result.0 <= at < result.1 <= inserts.size
+  claim if inserts[at] {
+    every i in result.0..result.1 { inserts[i] }
+      and (result.0 == 0 or not inserts[result.0 - 1])
+      and (result.1 == inserts.size or not inserts[result.1])
+  } else {
+    result == (at, at + 1)
+  }
+
+  var from = at, to = at + 1
+  if not inserts[at] { return (from, to) }
+  while from > 0 and inserts[from - 1] { from -= 1 }
+  while to < inserts.size and inserts[to] { to += 1 }
+  (from, to)
+}
+
 // A letter has three slices for each of its columns, straight after those of the letters before it.
+// An insert keeps its place in the word, but is set last letter first.
 pub spec fn run_of(printed: Printed, letter: Int) -> Run {
-  near = 3 * printed.word.letters[..letter].sum(it => columns_of(it))
-  far = near + 3 * columns_of(printed.word.letters[letter])
+  letters = printed.word.letters
+  (from, to) = span_around(scripts.inserts(letters), letter)
+  near = 3 * (
+    letters[..from].sum(it => columns_of(it)) + letters[letter + 1..to].sum(it => columns_of(it))
+  )
+  far = near + 3 * columns_of(letters[letter])
   origin = printed.first_letter()
   if printed.is_turned {
     Run { from: origin - far, to: origin - near }
@@ -63,45 +88,82 @@ pub fn glyphs(printed: Printed, tape: [Slice]) -> List<Glyph> {
   claim every i, glyph in result { scripts.is_form_of(glyph.letter, printed.word.letters[i]) }
   claim every i, glyph in result { is_centered(glyph.middle, run_of(printed, i), tape) }
 
-  var found = List<Glyph>(), from = printed.first_letter()
   letters = printed.word.letters
+  is_right_to_left = scripts.is_right_to_left(letters)
+  inserts = scripts.inserts(letters)
+  var found = List<Glyph>(), passed = 0
   for i, letter in letters {
-    invariant found.size == i
-    invariant from
-      == printed.first_letter()
-        + letters[..i].sum(it => columns_of(it)) * if printed.is_turned { -3 } else { 3 }
+    invariant found.size == i and passed == letters[..i].sum(it => columns_of(it))
     invariant every k, glyph in found { is_centered(glyph.middle, run_of(printed, k), tape) }
 
-    slices = columns_of(letter) * slices_per_column
-    to = if printed.is_turned { from - slices } else { from + slices }
+    (first, end) = span_around(inserts, i)
+    column = passed
+      - letters[first..i].sum(it => columns_of(it))
+      + letters[i + 1..end].sum(it => columns_of(it))
+    (near, far) = (column * slices_per_column, (column + columns_of(letter)) * slices_per_column)
+    origin = printed.first_letter()
+    (from, to) = if printed.is_turned {
+      (origin - far, origin - near)
+    } else {
+      (origin + near, origin + far)
+    }
+
+    prove run_of(printed, i) == Run { from, to }
     middle = rib_in(tape[(from + to) / 2], if (from + to) % 2 == 0 { 0.0 } else { 0.5 })
     rib = if printed.is_turned { middle.reversed() } else { middle }
     found.push(Glyph {
-      letter: scripts.shaped(letters, i),
+      letter: if is_right_to_left { scripts.shaped(letters, i) } else { letter },
       middle: rib.at(0.0),
       degrees: rib.forward().degrees(),
     })
 
-    from = to
+    passed += columns_of(letter)
   }
 
   // Letters always go the way of the baseline, so those that are read leftward face the other edge.
-  if scripts.is_right_to_left(letters) { found.map(glyph => glyph.turned()) } else { found }
+  if is_right_to_left { found.map(glyph => glyph.turned()) } else { found }
 }
 
-// Turned or not, a word's letters keep to its slices, and follow one another the way that it runs.
+// Turned or not, a word's letters keep to its slices.
 pub proof fn letters_keep_to_their_word(printed: Printed, letter: Size) {
   require holds_letters(printed) and letter < printed.word.letters.size
 
   spec run = run_of(printed, letter)
   claim printed.start <= run.from and run.from + 3 <= run.to and run.to <= printed.end
-  claim every earlier in 0..letter {
-    if printed.is_turned {
-      run.to <= run_of(printed, earlier).from
-    } else {
-      run_of(printed, earlier).to <= run.from
-    }
+}
+
+// They follow one another the way that it runs, but for two in one insert, which go the other way.
+pub proof fn letters_keep_their_order(printed: Printed, earlier: Size, later: Size) {
+  require earlier < later < printed.word.letters.size
+
+  spec letters = printed.word.letters
+  spec inserts = scripts.inserts(letters)
+  spec is_one_insert = every i in earlier..=later { inserts[i] }
+  claim if printed.is_turned == is_one_insert {
+    run_of(printed, earlier).to <= run_of(printed, later).from
+  } else {
+    run_of(printed, later).to <= run_of(printed, earlier).from
   }
+
+  spec first = span_around(inserts, earlier)
+  spec second = span_around(inserts, later)
+  if is_one_insert {
+    prove first == second
+    columns_add_up(letters, earlier + 1, later, first.1)
+    columns_add_up(letters, later, later + 1, first.1)
+  } else {
+    prove first.1 <= second.0
+    columns_add_up(letters, 0, first.0, first.1)
+    columns_add_up(letters, first.0, earlier, first.1)
+    columns_add_up(letters, earlier, earlier + 1, first.1)
+    columns_add_up(letters, 0, first.1, second.0)
+  }
+}
+
+proof fn columns_add_up(letters: [Text], from: Int, at: Int, to: Int) {
+  require 0 <= from <= at <= to <= letters.size
+  claim letters[from..to].sum(it => columns_of(it))
+    == letters[from..at].sum(it => columns_of(it)) + letters[at..to].sum(it => columns_of(it))
 }
 
 pub fn Glyph.upright(self) -> Glyph {

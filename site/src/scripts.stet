@@ -4,22 +4,91 @@ import unicode
 const joiner = "\u{200d}"
 const never_joined_to_next = "ءاآأإٱدذڈرزڑژوؤةۀے"
 
-pub fn is_right_to_left(letters: [Text]) -> Bool {
-  letters.any(letter => is_in(letter, :hebrew) or is_in(letter, :arabic))
+// Which way a letter is read. Punctuation and emoji have no way of their own.
+type Reading = leftward | rightward | digit | neutral
+
+fn reading_of(letter: Str) -> Reading {
+  if letter.chars.any(c => unicode.is_digit(c)) { return :digit }
+  if not letter.chars.any(c => unicode.is_letter(c)) { return :neutral }
+  if is_in(letter, :hebrew) or is_in(letter, :arabic) { :leftward } else { :rightward }
 }
 
-// Whether `shown` is this letter, with at most an invisible joiner on either side.
+pub fn is_right_to_left(letters: [Text]) -> Bool {
+  letters.any(letter => reading_of(letter) == :leftward)
+}
+
+// An insert is a number or a Latin name in a right-to-left word, and is read against the rest of
+// it. This tells which letters are in one.
+pub fn inserts(letters: [Text]) -> List<Bool> {
+  claim result.size == letters.size
+  claim every at, letter in letters {
+    match reading_of(letter) {
+      :leftward => not result[at]
+      :rightward | :digit => result[at] == is_right_to_left(letters)
+      :neutral => is_right_to_left(letters) or not result[at]
+    }
+  }
+
+  if not is_right_to_left(letters) { return List.filled(letters.size, false) }
+  List.filled_by(letters.size, at => is_inserted(letters, at))
+}
+
+fn is_inserted(letters: [Text], at: Int) -> Bool {
+  if not is_filling(letters[at]) { return reads_rightward(letters[at]) }
+
+  // A sign goes with its number, as in "50%", and so does punctuation inside it, as in "3.50".
+  beside = letters[max(at - 1, 0)..min(at + 2, letters.size)]
+  if is_sign(letters[at]) and beside.any(it => reading_of(it) == :digit) { return true }
+  before = letters[..at].last_where(it => not is_filling(it)) else return false
+  after = letters[at..].first_where(it => not is_filling(it)) else return false
+  reads_rightward(before) and reads_rightward(after)
+}
+
+fn reads_rightward(letter: Str) -> Bool { reading_of(letter) is :rightward | :digit }
+
+// A bracket always goes the way of its word, so that a pair is never half in an insert.
+fn is_filling(letter: Str) -> Bool {
+  reading_of(letter) == :neutral and mirrored(letter) == letter
+}
+
+fn is_sign(letter: Str) -> Bool {
+  letter is "%" | "\u{66a}" | "‰" | "°" | "#"
+    or letter.chars.any(c => unicode.category(c) == :currency_symbol)
+}
+
+// In right-to-left writing, an opening bracket has the shape of a closing one.
+table mirrored(letter: Str) -> Str {
+  "("  => ")"
+  ")"  => "("
+  "["  => "]"
+  "]"  => "["
+  "\{" => "}"
+  "}"  => "\{"
+  "<"  => ">"
+  ">"  => "<"
+  "«"  => "»"
+  "»"  => "«"
+  "‹"  => "›"
+  "›"  => "‹"
+  else => letter
+}
+
+// Whether `shown` is this letter, with at most an invisible joiner on either side, or a bracket's
+// mirror image.
 pub spec fn is_form_of(shown: Str, letter: Str) -> Bool {
   shown == letter
     or shown == joiner + letter
     or shown == letter + joiner
     or shown == joiner + letter + joiner
+    or shown == mirrored(letter)
 }
 
-// An Arabic letter's shape depends on its neighbors, which an invisible joiner stands in for.
+// How a letter of a right-to-left word looks. An Arabic letter's shape depends on its neighbors,
+// which an invisible joiner stands in for.
 pub fn shaped(letters: [Text], at: Int) -> Text {
   claim is_form_of(result, letters[at])
 
+  if mirrored(letters[at]) != letters[at] { return mirrored(letters[at]) }
   before = if at > 0 and are_joined(letters[at - 1], letters[at]) { joiner } else { "" }
   after = if at + 1 < letters.size and are_joined(letters[at], letters[at + 1]) {
     joiner

@@ -54,3 +54,7 @@ test "and so it does at either end of the word, with a stop after it" {
   expect seen("{sample}{bet}.") == ".{bet}{sample}"
   expect seen("{bet}-{sample}.") == ".{sample}-{bet}"
 }
+
+test "a 6 in a Hebrew line isn't stood on its head to read as 9" {
+  expect seen("6 {het}{mem}") == "{mem}{het} 6"
+}

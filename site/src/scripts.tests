@@ -58,3 +58,26 @@ test "and so it does at either end of the word, with a stop after it" {
 test "a 6 in a Hebrew line isn't stood on its head to read as 9" {
   expect seen("6 {het}{mem}") == "{mem}{het} 6"
 }
+
+// Latin letters are upside down on this tape, so here a number has to be too if its line is Latin.
+test "a word that has no letters faces the same way as most of its own line" (
+  number: Sample,
+  places: [u8; 3],
+  is_hebrew: [Bool; 3],
+) {
+  if samples[number].chars.any(c => unicode.is_letter(c)) { return }
+
+  var text = ""
+  for line in 0..3 {
+    (most, other) = if is_hebrew[line] { (het + mem, "a") } else { ("ab", bet) }
+    var row: List<Text> = [most, other, most]
+    row.insert(places[line] % 4, samples[number])
+    text.add("{row.join(" ")}\n")
+  }
+
+  lines = seen(text).words().list().reversed().chunks(4).map(row => row.map(word => Text(word)))
+  for line in 0..3 {
+    shown = lines[line][places[line] % 4]
+    expect if is_hebrew[line] { shown == samples[number] } else { shown.starts_with("↓") }
+  }
+}

@@ -59,7 +59,7 @@ fn span_around(inserts: [Bool], at: Int) -> (Size, Size) {
 // An insert keeps its place in the word, but is set last letter first.
 pub spec fn run_of(printed: Printed, letter: Int) -> Run {
   letters = printed.word.letters
-  (from, to) = span_around(scripts.inserts(letters), letter)
+  (from, to) = span_around(printed.word.inserts(), letter)
   near = 3 * (
     letters[..from].sum(it => columns_of(it)) + letters[letter + 1..to].sum(it => columns_of(it))
   )
@@ -89,8 +89,8 @@ pub fn glyphs(printed: Printed, tape: [Slice]) -> List<Glyph> {
   claim every i, glyph in result { is_centered(glyph.middle, run_of(printed, i), tape) }
 
   letters = printed.word.letters
-  is_right_to_left = scripts.is_right_to_left(letters)
-  inserts = scripts.inserts(letters)
+  is_right_to_left = printed.word.is_right_to_left
+  inserts = printed.word.inserts()
   var found = List<Glyph>(), passed = 0
   for i, letter in letters {
     invariant found.size == i and passed == letters[..i].sum(it => columns_of(it))
@@ -137,7 +137,7 @@ pub proof fn letters_keep_their_order(printed: Printed, earlier: Size, later: Si
   require earlier < later < printed.word.letters.size
 
   spec letters = printed.word.letters
-  spec inserts = scripts.inserts(letters)
+  spec inserts = printed.word.inserts()
   spec is_one_insert = every i in earlier..=later { inserts[i] }
   claim if printed.is_turned == is_one_insert {
     run_of(printed, earlier).to <= run_of(printed, later).from

@@ -65,14 +65,15 @@ test "and where several strokes cross, bend and leave the sheet" (seed: u64) {
 }
 
 // Wide letters, words with no gap between them, and lines that are read leftward in whole or part.
-const medley = "two eggs on rye\na🥧b to go\nתה חם מאוד\n寿司 x2\nI\nhot תה please\n2 כוסות תה\n"
+const medley = "two eggs on rye\na🥧b to go\nתה חם מאוד\n寿司 x2\nI\nhot תה please\n6 כוסות תה\n"
 
 // `way` is 1 if whoever reads the letter goes on along the tape, and -1 if they go back.
 data Seen { letter: Text, slice: Int, way: Int }
 
 fn as_seen(glyph: Glyph, tape: [Slice]) -> Seen {
   facing = Vector { x: glyph.degrees.to_radians().cos(), y: glyph.degrees.to_radians().sin() }
-  onward = if "א" <= glyph.letter <= "ת" { -facing } else { facing }
+  is_in_hebrew = "א" <= glyph.letter <= "ת" or glyph.letter == "6"
+  onward = if is_in_hebrew { -facing } else { facing }
 
   // A wide letter's very middle is on the line between two slices.
   at = tape.find_last_where(slice => is_inside(glyph.middle + onward * 0.1, slice))

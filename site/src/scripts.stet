@@ -13,23 +13,24 @@ fn reading_of(letter: Str) -> Reading {
   if is_in(letter, :hebrew) or is_in(letter, :arabic) { :leftward } else { :rightward }
 }
 
-pub fn is_right_to_left(letters: [Text]) -> Bool {
-  letters.any(letter => reading_of(letter) == :leftward)
+// Returns none for a word that has no letter to go by, such as a number.
+pub fn is_right_to_left(letters: [Text]) -> Bool? {
+  if letters.any(letter => reading_of(letter) == :leftward) { return true }
+  if letters.any(letter => reading_of(letter) == :rightward) { false } else { none }
 }
 
 // An insert is a number or a Latin name in a right-to-left word, and is read against the rest of
-// it. This tells which letters are in one.
+// it. This tells which of such a word's letters are in one.
 pub fn inserts(letters: [Text]) -> List<Bool> {
   claim result.size == letters.size
   claim every at, letter in letters {
     match reading_of(letter) {
       :leftward => not result[at]
-      :rightward | :digit => result[at] == is_right_to_left(letters)
-      :neutral => is_right_to_left(letters) or not result[at]
+      :rightward | :digit => result[at]
+      :neutral => true
     }
   }
 
-  if not is_right_to_left(letters) { return List.filled(letters.size, false) }
   List.filled_by(letters.size, at => is_inserted(letters, at))
 }
 

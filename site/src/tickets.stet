@@ -4,7 +4,6 @@ import ./layout { Layout, Printed, follow_tape }
 import ./lettering { Baseline, Glyph, baseline_of }
 import ./paper { path }
 import ./room { ink_share }
-import ./scripts
 import ./tape { Slice }
 
 const remarks: List<Text> = ["DINE IN", "RUSH", "TO GO", "ON THE FLY", "ALL DAY"]
@@ -172,6 +171,6 @@ fn Ticket.small_print_baseline(self, slices: Int) -> Baseline {
 }
 
 fn Ticket.is_mostly_right_to_left(self) -> Bool {
-  leftward = @words.filter(it => scripts.is_right_to_left(it.word.letters))
+  leftward = @words.filter(it => it.word.is_right_to_left)
   leftward.sum(it => it.word.letters.size) * 2 > @words.sum(it => it.word.letters.size)
 }

@@ -19,7 +19,7 @@ fn turned(text: Str, strokes: [List<Vector>]) -> List<Bool> {
 
 // On leftward tape, the Hebrew letters are upright and the others aren't.
 test "more than half of the letters have to be upside down, however wide they are" {
-  expect turned("abc תה\nab תה\n🥧🥧 תה\nabc א ב", [leftward]) == [true, false, false, true]
+  expect turned("abc תה\nab תה\n寿司 תה\nabc א ב", [leftward]) == [true, false, false, true]
 }
 
 test "letters in the queue don't count" {

@@ -1,11 +1,12 @@
 // Cuts a text into the words that are printed, each of which is kept in one piece.
 import unicode
+import ./scripts
 
 // What stands between a word and the one before it. Each line of the text is a ticket.
 pub type Break = no_space | space | new_ticket
 
 // A letter is what a reader sees as one character, such as "é" or a whole emoji.
-pub data Word { after: Break, letters: List<Text> }
+pub data Word { after: Break, letters: List<Text>, is_right_to_left: Bool = false }
 
 // The words of a whole text, the first of which starts a ticket.
 pub type Words = List<Word> where it.is_empty() or it[0].after == :new_ticket
@@ -17,6 +18,14 @@ pub fn Word.text(self) -> Text {
 }
 
 pub spec fn spelling(word: Word) -> [u8] { word.letters.flat_map(letter => letter.bytes) }
+
+// Which letters are read against the rest of the word.
+pub fn Word.inserts(self) -> List<Bool> {
+  claim result.size == @letters.size
+  claim @is_right_to_left or not result.has(true)
+
+  if @is_right_to_left { scripts.inserts(@letters) } else { List.filled(@letters.size, false) }
+}
 
 // The printer has a fixed pitch, so a word's width is a count of columns.
 pub fn Word.columns(self) -> Int { @letters.sum(letter => columns_of(letter)) }
@@ -142,7 +151,37 @@ pub fn split(letters: [Text]) -> Words {
     pending = none
   }
 
-  words
+  with_directions(words)
+}
+
+// A word that has no direction of its own goes the way of its line, or a 6 could be read as 9.
+fn with_directions(words: [Word]) -> List<Word> {
+  claim result.size == words.size and every i, word in result {
+    word.after == words[i].after and word.letters == words[i].letters
+  }
+
+  claim result.flat_map(word => word.letters) == words.flat_map(word => word.letters)
+
+  var directed = List<Word>(), is_leftward_line = false
+  for i, word in words {
+    if word.after == :new_ticket { is_leftward_line = is_first_line_leftward(words[i..]) }
+    is_right_to_left = scripts.is_right_to_left(word.letters) else is_leftward_line
+    directed.push(Word { ..word, is_right_to_left })
+  }
+
+  directed
+}
+
+// A line goes the way that most of its letters do.
+fn is_first_line_leftward(words: [Word]) -> Bool {
+  var lead = 0
+  for i, word in words {
+    if i > 0 and word.after == :new_ticket { break }
+    is_right_to_left = scripts.is_right_to_left(word.letters) else continue
+    lead += if is_right_to_left { word.letters.size } else { -word.letters.size }
+  }
+
+  lead > 0
 }
 
 // Writes words out again, with a line for each ticket.

@@ -81,3 +81,7 @@ test "a word that has no letters faces the same way as most of its own line" (
     expect if is_hebrew[line] { shown == samples[number] } else { shown.starts_with("↓") }
   }
 }
+
+test "Dhivehi is read from right to left too" {
+  expect seen("\u{790}\u{7a6}\u{787}\u{7a8} 6") == "6 \u{787}\u{7a8}\u{790}\u{7a6}"
+}

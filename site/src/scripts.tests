@@ -85,3 +85,23 @@ test "a word that has no letters faces the same way as most of its own line" (
 test "Dhivehi is read from right to left too" {
   expect seen("\u{790}\u{7a6}\u{787}\u{7a8} 6") == "6 \u{787}\u{7a8}\u{790}\u{7a6}"
 }
+
+// These are the scripts whose letters have the class R or AL in Unicode's own data.
+const leftward_scripts = """
+  Adlm Arab Armi Avst Chrs Cprt Elym Gara Hatr Hebr Hung Khar Lydi Mand Mani Mend Merc Mero Narb
+  Nbat Nkoo Orkh Ougr Palm Phli Phlp Phnx Prti Rohg Samr Sarb Sidt Sogd Sogo Syrc Thaa Yezi
+  """
+
+test "each letter of every script is read the way that Unicode says" {
+  var wrong = Set<Text>()
+  for code in 0..0x20000 {
+    c = Char.of(code) else continue
+    script = unicode.script(c)
+    if not unicode.is_letter(c) or script == :common { continue }
+    if is_right_to_left(["{c}"]) != leftward_scripts.contains(script.label) {
+      wrong.add(script.name)
+    }
+  }
+
+  expect wrong == Set<Text>()
+}

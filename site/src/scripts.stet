@@ -8,9 +8,24 @@ const never_joined_to_next = "ءاآأإٱدذڈرزڑژوؤةۀے"
 type Reading = leftward | rightward | digit | neutral
 
 fn reading_of(letter: Str) -> Reading {
-  if letter.chars.any(c => unicode.is_digit(c)) { return :digit }
-  if not letter.chars.any(c => unicode.is_letter(c)) { return :neutral }
-  if is_in(letter, :hebrew) or is_in(letter, :arabic) { :leftward } else { :rightward }
+  for c in letter.chars {
+    // N'Ko and Adlam write even their numbers from right to left.
+    if unicode.is_digit(c) {
+      return if unicode.script(c) is :nko | :adlam { :leftward } else { :digit }
+    }
+
+    if unicode.is_letter(c) {
+      return if is_in_leftward_block(c) { :leftward } else { :rightward }
+    }
+  }
+
+  :neutral
+}
+
+// Unicode keeps these ranges for scripts that are read from right to left.
+fn is_in_leftward_block(c: Char) -> Bool {
+  Int(c) is 0x590..=0x8ff | 0xfb1d..=0xfdff | 0xfe70..=0xfeff | 0x10800..=0x10fff
+    | 0x1e800..=0x1efff
 }
 
 // Returns none for a word that has no letter to go by, such as a number.

@@ -105,3 +105,10 @@ test "each letter of every script is read the way that Unicode says" {
 
   expect wrong == Set<Text>()
 }
+
+// In Persian, U+200C keeps a prefix apart from its verb. U+0640 stretches a join.
+test "an Arabic letter joins across a stretch, but not across a non-joiner" {
+  (meem, yeh, khah, stretch) = ("\u{645}", "\u{6cc}", "\u{62e}", "\u{640}")
+  expect shaped(letters_of("{meem}{yeh}\u{200c}{khah}"), 2) == khah
+  expect shaped(letters_of("{meem}{stretch}{yeh}"), 0) == meem + joiner
+}

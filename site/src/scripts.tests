@@ -112,3 +112,40 @@ test "an Arabic letter joins across a stretch, but not across a non-joiner" {
   expect shaped(letters_of("{meem}{yeh}\u{200c}{khah}"), 2) == khah
   expect shaped(letters_of("{meem}{stretch}{yeh}"), 0) == meem + joiner
 }
+
+// Says whether this joins the letter before it, and the one after, when both of those are willing.
+fn joins(c: Char) -> (Bool, Bool) {
+  letters = letters_of("\u{628}{c}\u{628}")
+  (shaped(letters, 0).ends_with(joiner), shaped(letters, letters.size - 1).starts_with(joiner))
+}
+
+// Unicode has codes for the forms of many letters: four if it joins both ways, and two if it only
+// joins the letter before. It lacks two of the four for U+06BA.
+test "each Arabic letter joins on the sides that it has forms for" {
+  var forms = Map<Text, Int>()
+  for code in 0xfb50..0xff00 {
+    c = Char.of(code) else continue
+    if unicode.is_letter(c) { forms.get_or_insert(unicode.nfkc("{c}"), 0) += 1 }
+  }
+
+  var wrong = List<Text>(), tried = 0
+  for letter, count in forms {
+    [c] = letter.chars.list() else continue
+    tried += 1
+    if joins(c) != (count > 1, count > 2 or c == '\u{6ba}') { wrong.push(Int(c).hex(4)) }
+  }
+
+  expect wrong == [] and tried > 70
+}
+
+test "a stretch joins both ways, and no digit, stop, sign or non-joiner joins at all" {
+  var wrong = List<Text>()
+  for code in 0x20..0x900 {
+    c = Char.of(code) else continue
+    is_apart = unicode.is_digit(c) or unicode.is_punctuation_or_symbol(c)
+    if is_apart and joins(c) != (false, false) { wrong.push(code.hex(4)) }
+  }
+
+  expect wrong == []
+  expect joins('\u{640}') == (true, true) and joins('\u{200c}') == (false, false)
+}

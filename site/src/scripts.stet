@@ -2,7 +2,7 @@
 import unicode
 
 const joiner = "\u{200d}"
-const never_joined_to_next = "ءاآأإٱدذڈرزڑژوؤةۀے"
+const non_joiner = "\u{200c}"
 
 // Which way a letter is read. Punctuation and emoji have no way of their own.
 type Reading = leftward | rightward | digit | neutral
@@ -116,14 +116,25 @@ pub fn shaped(letters: [Text], at: Int) -> Text {
 }
 
 fn are_joined(first: Str, second: Str) -> Bool {
-  is_in(first, :arabic)
-    and is_in(second, :arabic)
-    and not second.starts_with("ء")
-    and not first.chars.any(c => never_joined_to_next.contains("{c}"))
+  first.chars.any(c => joining_of(c) == :both_ways)
+    and not first.contains(non_joiner)
+    and second.chars.any(c => joining_of(c) != :apart)
 }
 
-fn is_in(letter: Str, script: unicode.Script) -> Bool {
-  letter.chars.any(c => unicode.script(c) == script and not unicode.is_digit(c))
+type Joining = apart | to_previous | both_ways
+
+// The codes are from Unicode's ArabicShaping.txt.
+fn joining_of(c: Char) -> Joining {
+  if not unicode.is_letter(c) { return :apart }
+  match Int(c) {
+    0x621 | 0x674 | 0x6e5 | 0x6e6 | 0x887 | 0x8ad | 0x8c9 => :apart
+    0x622..=0x625 | 0x627 | 0x629 | 0x62f..=0x632 | 0x648 | 0x671..=0x677 => :to_previous
+    0x688..=0x699 | 0x6c0 | 0x6c3..=0x6cb | 0x6cd | 0x6cf | 0x6d2..=0x6ef => :to_previous
+    0x759..=0x75b | 0x76b | 0x76c | 0x771 | 0x773 | 0x774 | 0x778 | 0x779 => :to_previous
+    0x870..=0x882 | 0x88e | 0x8aa..=0x8ae | 0x8b1 | 0x8b2 | 0x8b9 => :to_previous
+    0x620..=0x6ff | 0x750..=0x77f | 0x870..=0x8ff => :both_ways
+    else => :apart
+  }
 }
 
 expect shaped(["س", "ل", "ا", "م"], 1) == "{joiner}ل{joiner}"

@@ -88,6 +88,10 @@ pub fn glyphs(printed: Printed, tape: [Slice]) -> List<Glyph> {
   claim every i, glyph in result { scripts.is_form_of(glyph.letter, printed.word.letters[i]) }
   claim every i, glyph in result { is_centered(glyph.middle, run_of(printed, i), tape) }
 
+  // Only a right-to-left word has letters that are joined or mirrored.
+  claim printed.word.is_right_to_left
+    or every i, glyph in result { glyph.letter == printed.word.letters[i] }
+
   letters = printed.word.letters
   is_right_to_left = printed.word.is_right_to_left
   inserts = printed.word.inserts()

@@ -98,6 +98,7 @@ pub fn glyphs(printed: Printed, tape: [Slice]) -> List<Glyph> {
   var found = List<Glyph>(), passed = 0
   for i, letter in letters {
     invariant found.size == i and passed == letters[..i].sum(it => columns_of(it))
+    invariant every k, glyph in found { scripts.is_form_of(glyph.letter, letters[k]) }
     invariant every k, glyph in found { is_centered(glyph.middle, run_of(printed, k), tape) }
 
     (first, end) = span_around(inserts, i)
@@ -149,18 +150,14 @@ pub proof fn letters_keep_their_order(printed: Printed, earlier: Size, later: Si
     run_of(printed, later).to <= run_of(printed, earlier).from
   }
 
+  // The two are in the same span, or the earlier one's ends before the later one's begins.
   spec first = span_around(inserts, earlier)
   spec second = span_around(inserts, later)
   if is_one_insert {
-    prove first == second
     columns_add_up(letters, earlier + 1, later, first.1)
-    columns_add_up(letters, later, later + 1, first.1)
   } else {
     prove first.1 <= second.0
-    columns_add_up(letters, 0, first.0, first.1)
-    columns_add_up(letters, first.0, earlier, first.1)
     columns_add_up(letters, earlier, earlier + 1, first.1)
-    columns_add_up(letters, 0, first.1, second.0)
   }
 }
 

@@ -10,6 +10,7 @@
   --ink: #241c1a;
   --faded-ink: #6b605a;
   --red-ink: #c42b1c;
+  --highlighter: #4de1ff;
 }
 
 /* The frame */
@@ -173,6 +174,26 @@ h1, h2, p { margin: 0 }
   gap: 0.4rem;
 }
 
+.tools {
+  display: flex;
+  flex-wrap: wrap;
+  align-items: center;
+  justify-content: space-between;
+  gap: 0.4rem;
+}
+
+.strip-chooser {
+  display: flex;
+  align-items: center;
+}
+
+#selected {
+  min-width: 5.5rem;
+  font-size: 0.8rem;
+  font-variant-numeric: tabular-nums;
+  text-align: center;
+}
+
 .stage {
   flex: 1;
   container-type: size;
@@ -185,9 +206,13 @@ h1, h2, p { margin: 0 }
 .shape-square { --aspect: 1 }
 .shape-tall { --aspect: 3 / 4 }
 
-#poster {
+#poster, #aids {
+  grid-area: 1 / 1;
   width: min(100cqw, 100cqh * var(--aspect));
   height: auto;
+}
+
+#poster {
   border-radius: 3px;
   box-shadow: 0 10px 40px #0008;
   cursor: crosshair;
@@ -198,6 +223,34 @@ h1, h2, p { margin: 0 }
 
 /* A touch that starts on a shape would be lost when that shape is replaced. */
 #poster * { pointer-events: none }
+
+.tool-move #poster { cursor: move }
+.tool-bend #poster { cursor: grab }
+.tool-cut #poster { cursor: cell }
+
+#aids {
+  pointer-events: none;
+  user-select: none;
+  -webkit-user-select: none;
+}
+
+#aids path {
+  stroke-linejoin: round;
+  vector-effect: non-scaling-stroke;
+}
+
+.outline { fill: none; stroke: var(--ink); stroke-width: 5px }
+.outline path + path { stroke: var(--highlighter); stroke-width: 2.5px }
+
+.marker path { fill: var(--ink); stroke: var(--paper); stroke-width: 1.5px }
+.marker text { fill: var(--paper); font: bold 20px var(--font-ticket); text-anchor: middle }
+.marker.selected path { fill: var(--highlighter); stroke: var(--ink) }
+.marker.selected text { fill: var(--ink) }
+
+/* On a small sheet, a marker would be too small to read. */
+@container (width < 35rem) or (height < 26rem) {
+  .marker > g { scale: 1.6 }
+}
 
 .invitation {
   position: absolute;
@@ -275,4 +328,7 @@ h1, h2, p { margin: 0 }
 @media (width < 35rem) {
   .toolbar > button { flex: 1 1 30%; padding-inline: 0.3rem }
   .toolbar > .ghost { order: 1 }
+  .tools { justify-content: center }
+  .tools .segmented { width: 100% }
+  .tools .segmented button { flex: 1; padding-inline: 0.2rem }
 }

@@ -7,6 +7,8 @@ import ./sheet_view { Sheet }
 import ./studio
 import ./style_view { StyleControls }
 import ./toolbar_view { Toolbar }
+import ./tools
+import ./tools_view { Tools }
 import ./words_view { Queue, WordsField }
 
 // The opt-out in download.stet adds no script, so none reads the page's attributes.
@@ -25,7 +27,8 @@ view Page() {
     <WordsField/>
     <div class="bench">
       <Toolbar/>
-      <div class="stage shape-{studio.poster.shape.name}"><Sheet/></div>
+      <Tools/>
+      <div class="stage shape-{studio.poster.shape.name} tool-{tools.tool.name}"><Sheet/></div>
       <StyleControls/>
     </div>
     <Queue/>

@@ -1,5 +1,7 @@
 // Steps that the page tests share. Positions are in the poster's own units.
+import json
 import test_tabs { BrowserTab, TestFile, becomes_true, css, open_blank_tab }
+import ./poster { Poster }
 
 // Opens the page for someone who wants less motion, so the tape is there at once.
 pub fn open_still() -> BrowserTab {
@@ -31,6 +33,35 @@ pub fn start_drawing(tab: BrowserTab, corners: [(Int, Int)]) {
 pub fn draw(tab: BrowserTab, corners: [(Int, Int)]) {
   start_drawing(tab, corners)
   tab.pointer_up()
+}
+
+pub fn click_at(tab: BrowserTab, x: Int, y: Int) { draw(tab, [(x, y)]) }
+
+pub const order = "one large pizza with extra olives and two cold lemonades please"
+pub const strip_a: List<(Int, Int)> = [(100, 200), (700, 200)]
+pub const strip_b: List<(Int, Int)> = [(100, 500), (700, 500)]
+
+// The first strip reads "one large pizza with extra olives". There's nothing to undo.
+pub fn open_two_strips() -> BrowserTab {
+  tab = open_with(order)
+  draw(tab, strip_a)
+  draw(tab, strip_b)
+  tab.reload()
+  tab
+}
+
+pub fn saved_poster(tab: BrowserTab) -> Poster {
+  json.decode<Poster>(tab.stored(:local, "poster") else panic("nothing is saved"))
+}
+
+pub fn strokes_of(tab: BrowserTab) -> List<List<(Int, Int)>> {
+  saved_poster(tab).strokes.map(stroke => stroke.map(point => (Int(point.x), Int(point.y))))
+}
+
+// The selected strip's number counts from 1, and is 0 if there's none.
+pub fn selected(tab: BrowserTab) -> Int {
+  ["Strip", number, ..] = tab.texts(css("#selected"))[0].words().list() else return 0
+  number.to_int() else panic("a strip has a number")
 }
 
 pub fn download(tab: BrowserTab, choice: Str) -> TestFile {

@@ -1,6 +1,7 @@
 // The keyboard's shortcuts.
 import widgets/shortcuts { Command, Listener }
 import ./pen
+import ./selection
 import ./studio
 
 type Shortcut = undo | redo
@@ -14,7 +15,11 @@ const commands = [
 var listener = Listener()
 
 pub fn press(event: KeyEvent) {
-  if event.key == "Escape" { pen.abandon() }
+  if event.key == "Escape" {
+    pen.abandon()
+    selection.clear()
+  }
+
   shortcut = @listener.press(event, commands) else return
   match shortcut {
     :undo if not pen.stroke.is_empty() => pen.abandon()

@@ -9,6 +9,8 @@ import ./words { letters_of, split }
 
 pub live width = F64(studio.poster.tape_width)
 
+pub live strokes = replay.strokes
+
 // These are apart so that, while someone draws, only their newest stroke is laid again.
 live finished_tape = tape_along(replay.strokes, studio.poster.tape_width)
 pub live tape = @finished_tape + tape_along([pen.stroke], studio.poster.tape_width)

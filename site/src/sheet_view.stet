@@ -1,4 +1,5 @@
 // The poster itself, which is also what people draw on.
+import ./aids_view { Aids }
 import ./ink_view { Ink }
 import ./paper_view { PaperPiece }
 import ./pen
@@ -8,6 +9,7 @@ import ./replay
 import ./scene
 import ./studio
 import ./themes { Theme }
+import ./tools
 
 const tile_size = 75
 
@@ -22,7 +24,7 @@ pub view Sheet() {
     height={@sheet.bottom}
     role="img"
     aria-label="The poster"
-    on.pointerdown={pen.press(event)}
+    on.pointerdown={tools.press(event)}
     on.pointermove={pen.move(event)}
     on.pointerup={pen.lift(event)}
     on.pointercancel={pen.lift(event)}
@@ -35,8 +37,15 @@ pub view Sheet() {
     <Ink theme={@theme}/>
     if replay.play.running or studio.poster.is_worth_laying(pen.stroke) { <Printer/> }
   </svg>
+  if tools.tool != :draw { <Aids sheet={@sheet}/> }
   if scene.tape.is_empty() and studio.poster.strokes.is_empty() {
-    <p class="invitation">"Drag here to pull out some tape"</p>
+    <p class="invitation">
+      if tools.tool == :draw {
+        "Drag here to pull out some tape"
+      } else {
+        "Choose Draw to pull out some tape"
+      }
+    </p>
   }
 }
 

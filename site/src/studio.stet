@@ -6,6 +6,7 @@ import ./edits { edit_between }
 import ./patterns { Pattern }
 import ./poster { Poster, Shape, Stroke, TapeWidth }
 import ./samples { Sample }
+import ./selection
 import ./themes { Theme }
 
 // Many small changes in a row, which are undone together.
@@ -38,9 +39,14 @@ pub fn type_text(text: Str) {
 pub fn use_sample(sample: Sample) { change_to(Poster { ..@poster, text: sample.text }) }
 
 pub fn add_stroke(stroke: Stroke) { set_strokes(@poster.strokes + [stroke]) }
-pub fn clear_tape() { set_strokes([]) }
+
+pub fn clear_tape() {
+  selection.clear()
+  set_strokes([])
+}
 
 pub fn use_pattern(pattern: Pattern) {
+  selection.clear()
   set_strokes(pattern.strokes(@poster.shape, seed: u64(Random.below(1_000_000))))
 }
 
@@ -69,12 +75,14 @@ fn change_to(changed: Poster, part_of: Burst? = none) {
 pub fn end_burst() { @burst = none }
 
 pub fn undo() {
+  selection.clear()
   var earlier = copy @poster
   if @history.undo(edit earlier) { @saved.set(earlier) }
   end_burst()
 }
 
 pub fn redo() {
+  selection.clear()
   var later = copy @poster
   if @history.redo(edit later) { @saved.set(later) }
   end_burst()
@@ -82,6 +90,7 @@ pub fn redo() {
 
 // Once another tab has changed the poster, Undo here would erase that tab's work.
 fn forget_history() {
+  selection.clear()
   @history.clear()
   end_burst()
 }

@@ -1,0 +1,31 @@
+import random
+import ./eye { is_inside }
+import ./poster { strip_along }
+import ./strokes { scribbled_poster, through }
+import ./tape { Rib, lay }
+
+test "a press picks the paper that an eye sees on top" (seed: u64) {
+  poster = scribbled_poster(seed)
+  strips = poster.strokes.map(stroke => strip_along(stroke, poster.tape_width))
+  var rng = random.new(seed)
+  for stroke in poster.strokes {
+    point =
+      stroke[rng.below(stroke.size)].vector() + Vector { x: rng.normal(), y: rng.normal() } * 20.0
+    seen = strips.find_last_where(slices => slices.any(slice => is_inside(point, slice)))
+    pick = topmost(strips, point)
+    expect pick?.strip == seen
+    if pick is some(it) {
+      expect it.slice == strips[it.strip].find_last_where(slice => is_inside(point, slice))
+    }
+  }
+}
+
+test "a press on the seam between two slices picks one, and one beside a twisted slice doesn't" {
+  straight = lay(through([(0, 100), (300, 100)]), 60.0)
+  expect topmost([straight], straight[20].from.at(0.0)) == Pick { strip: 0, slice: 20 }
+
+  [a, b, c, d] = through([(0, 0), (100, 100), (100, 0), (0, 100)]) else panic("expected four")
+  twisted = Slice { from: Rib { left: a, right: b }, to: Rib { left: c, right: d } }
+  expect topmost([[twisted]], Vector { x: 50.0, y: 20.0 }) is not none
+  expect topmost([[twisted]], Vector { x: 20.0, y: 50.0 }) is none
+}

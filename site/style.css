@@ -182,7 +182,9 @@ h1, h2, p { margin: 0 }
   gap: 0.4rem;
 }
 
-.strip-chooser {
+.tools button { padding-inline: 0.55rem }
+
+.strip-chooser, .strip-buttons {
   display: flex;
   align-items: center;
 }
@@ -329,6 +331,6 @@ h1, h2, p { margin: 0 }
   .toolbar > button { flex: 1 1 30%; padding-inline: 0.3rem }
   .toolbar > .ghost { order: 1 }
   .tools { justify-content: center }
-  .tools .segmented { width: 100% }
-  .tools .segmented button { flex: 1; padding-inline: 0.2rem }
+  .tools .segmented, .strip-buttons { width: 100% }
+  .tools .segmented button, .strip-buttons button { flex: 1; padding-inline: 0.2rem }
 }

@@ -1,6 +1,8 @@
 // Steps that the page tests share. Positions are in the poster's own units.
 import json
 import test_tabs { BrowserTab, TestFile, becomes_true, css, open_blank_tab }
+import ./eye { corners_in }
+import ./geometry { Vector }
 import ./poster { Poster }
 
 // Opens the page for someone who wants less motion, so the tape is there at once.
@@ -72,12 +74,25 @@ pub fn download(tab: BrowserTab, choice: Str) -> TestFile {
   tab.downloads()[earlier]
 }
 
+pub fn svg_of(tab: BrowserTab) -> Text { download(tab, "SVG, for printing or editing").text() }
+
 // The words on the poster, in the order that they're painted.
 pub fn printed(tab: BrowserTab) -> Text {
   tab.texts(css(".word")).map(word => word.words().list().join("")).join(" ")
 }
 
 pub fn queued(tab: BrowserTab) -> Text { tab.texts(css("#queue")).join("") }
+
+// The words whose first letters are in such a place.
+pub fn words_where(tab: BrowserTab, is_there: fn(Vector) -> Bool) -> Text {
+  var found = List<Text>()
+  for i, word in printed(tab).words().list() {
+    position = first_letter(tab, i + 1).replace("translate(", "").cut(')').0
+    if is_there(corners_in(position.replace(" ", ","))[0]) { found.push(word) }
+  }
+
+  found.join(" ")
+}
 
 // The word's number counts from 1.
 pub fn first_letter(tab: BrowserTab, word: Int) -> Text {

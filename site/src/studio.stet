@@ -2,6 +2,7 @@
 // undone.
 import storage
 import extra/undo { History }
+import ./arrange
 import ./edits { edit_between }
 import ./patterns { Pattern }
 import ./poster { Poster, Shape, Stroke, TapeWidth }
@@ -48,6 +49,28 @@ pub fn clear_tape() {
 pub fn use_pattern(pattern: Pattern) {
   selection.clear()
   set_strokes(pattern.strokes(@poster.shape, seed: u64(Random.below(1_000_000))))
+}
+
+pub fn reverse_strip() {
+  place = selection.strip else return
+  replace_strip(place, [@poster.strokes[place].reversed()])
+}
+
+pub fn remove_strip() {
+  place = selection.strip else return
+  selection.clear()
+  replace_strip(place, [])
+}
+
+// Swaps the selected strip with the one that's `step` later, and keeps it selected.
+pub fn reorder_strip(step: Int) {
+  place = selection.strip else return
+  set_strokes(arrange.swapped(@poster.strokes, place, place + step))
+  selection.set(place + step)
+}
+
+pub fn replace_strip(place: Int, pieces: [Stroke]) {
+  set_strokes(arrange.replaced(@poster.strokes, place, pieces))
 }
 
 fn set_strokes(take strokes: List<Stroke>) { change_to(Poster { ..@poster, strokes }) }

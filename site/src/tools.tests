@@ -1,9 +1,9 @@
 import test_tabs { css }
-import ./gestures { click_at, download, draw, open_two_strips, open_with, selected, strokes_of }
+import ./gestures {
+  click_at, download, draw, open_two_strips, open_with, selected, strokes_of, svg_of,
+}
 
 with test_tabs
-
-const svg = "SVG, for printing or editing"
 
 test "the page opens in Draw, and no other tool starts a strip" {
   tab = open_two_strips()
@@ -87,10 +87,10 @@ test "Undo, Redo, Clear tape, a pattern, Draw or another tab's change ends the s
 test "no aid is in a download" {
   set_time_limit(120s)
   tab = open_two_strips()
-  plain = (download(tab, svg), download(tab, "PNG, for sharing"))
+  plain = (svg_of(tab), download(tab, "PNG, for sharing"))
   tab.click("Move")
   click_at(tab, 400, 200)
-  expect (download(tab, svg), download(tab, "PNG, for sharing")) == plain
+  expect (svg_of(tab), download(tab, "PNG, for sharing")) == plain
   expect selected(tab) == 1
 }
 

@@ -21,6 +21,7 @@ pub view Tools() {
       }
     </div>
     <StripChooser/>
+    <StripButtons/>
   </div>
 }
 
@@ -53,6 +54,33 @@ view StripChooser() {
       on.click={tools.select_neighbor(true)}
     >
       <Icon name={icons.chevron_right}/>
+    </button>
+  </div>
+}
+
+view StripButtons() {
+  live is_idle = selection.strip is none
+
+  <div class="strip-buttons" role="group" aria-label="Change the selected strip">
+    <button class="ghost" disabled={@is_idle} on.click={studio.reverse_strip()}>
+      <Icon name={icons.arrow_left_right}/>"Reverse"
+    </button>
+    <button
+      class="ghost"
+      disabled={@is_idle or selection.strip == 0}
+      on.click={studio.reorder_strip(-1)}
+    >
+      <Icon name={icons.arrow_down_to_line}/>"Earlier"
+    </button>
+    <button
+      class="ghost"
+      disabled={@is_idle or selection.strip == studio.poster.strokes.size - 1}
+      on.click={studio.reorder_strip(1)}
+    >
+      <Icon name={icons.arrow_up_to_line}/>"Later"
+    </button>
+    <button class="ghost" disabled={@is_idle} on.click={studio.remove_strip()}>
+      <Icon name={icons.trash_2}/>"Remove"
     </button>
   </div>
 }

@@ -1,5 +1,5 @@
 // The rules for changing one strip among the others.
-import ./poster { Stroke }
+import ./poster { Point, Shape, Stroke, bleed }
 
 // Puts any number of pieces in a strip's place. Every change to a strip's path goes through this.
 pub fn replaced(strokes: [Stroke], place: Int, pieces: [Stroke]) -> List<Stroke> {
@@ -23,4 +23,50 @@ pub fn swapped(strokes: [Stroke], place: Int, other: Int) -> List<Stroke> {
   var order: List<Stroke> = strokes
   order.swap(place, other)
   order
+}
+
+// Whether a stroke could be drawn through this coordinate, on a sheet that has a side of this size.
+spec fn is_drawable(at: Int, side: Int) -> Bool { -120 <= at <= side + 120 }
+
+// Moves a path by (dx, dy), or as much of each as a drawn stroke could go.
+pub fn moved(stroke: [Point], shape: Shape, dx: Int, dy: Int) -> Stroke {
+  // Every point moves alike, so the path is never squashed.
+  claim result.size == stroke.size
+  claim every i, point in stroke {
+    result[i].x - point.x == result[0].x - stroke[0].x
+      and result[i].y - point.y == result[0].y - stroke[0].y
+  }
+
+  // It goes no further off the sheet than a stroke can be drawn.
+  claim every i, point in stroke {
+    if is_drawable(point.x, shape.width) { is_drawable(result[i].x, shape.width) }
+  }
+
+  claim every i, point in stroke {
+    if is_drawable(point.y, shape.height) { is_drawable(result[i].y, shape.height) }
+  }
+
+  // It goes the way that it's asked to, and only falls short if one more unit would be too far.
+  claim every i, point in stroke {
+    min(dx, 0) <= result[i].x - point.x <= max(dx, 0)
+      and min(dy, 0) <= result[i].y - point.y <= max(dy, 0)
+  }
+
+  claim stroke.is_empty() or result[0].x == stroke[0].x + dx or any it in result {
+    not is_drawable(it.x + if dx < 0 { -1 } else { 1 }, shape.width)
+  }
+
+  claim stroke.is_empty() or result[0].y == stroke[0].y + dy or any it in result {
+    not is_drawable(it.y + if dy < 0 { -1 } else { 1 }, shape.height)
+  }
+
+  across = shift_within(stroke.map(point => Int(point.x)), shape.width, dx)
+  down = shift_within(stroke.map(point => Int(point.y)), shape.height, dy)
+  stroke.map(point => Point { x: point.x + across, y: point.y + down })
+}
+
+fn shift_within(coordinates: [Int], side: Int, wanted: Int) -> Int {
+  lowest = coordinates.min() else return 0
+  highest = coordinates.max() else return 0
+  wanted.clamp(min(-bleed - lowest, 0), max(side + bleed - highest, 0))
 }

@@ -4,6 +4,7 @@ import widgets/toasts
 import ./pen
 import ./replay
 import ./scene
+import ./selection
 import ./studio
 
 pub type Format = png | svg
@@ -15,6 +16,7 @@ pub action save(format: Format) {
 
   // The file should have the whole poster, without the printer that rides on unfinished tape.
   pen.abandon()
+  selection.drop_drag()
   replay.finish()
   await next_draw()
 

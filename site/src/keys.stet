@@ -4,8 +4,9 @@ import widgets/shortcuts { Command, Listener }
 import ./pen
 import ./selection
 import ./studio
+import ./tools
 
-type Shortcut = undo | redo | remove
+type Shortcut = undo | redo | remove | nudge(dx: Int, dy: Int)
 
 const commands: List<Command<Shortcut>> = [
   Command { id: Shortcut.undo, label: "Undo", keys: "mod+z" },
@@ -14,6 +15,17 @@ const commands: List<Command<Shortcut>> = [
 ]
 
 const strip_commands = [Command { id: Shortcut.remove, label: "Remove", keys: "delete" }]
+
+const move_commands = [
+  Command { id: Shortcut.nudge(-10, 0), label: "Move left", keys: "left" },
+  Command { id: Shortcut.nudge(10, 0), label: "Move right", keys: "right" },
+  Command { id: Shortcut.nudge(0, -10), label: "Move up", keys: "up" },
+  Command { id: Shortcut.nudge(0, 10), label: "Move down", keys: "down" },
+  Command { id: Shortcut.nudge(-1, 0), label: "Move a little left", keys: "shift+left" },
+  Command { id: Shortcut.nudge(1, 0), label: "Move a little right", keys: "shift+right" },
+  Command { id: Shortcut.nudge(0, -1), label: "Move a little up", keys: "shift+up" },
+  Command { id: Shortcut.nudge(0, 1), label: "Move a little down", keys: "shift+down" },
+]
 
 // These controls have their own uses for the arrows, Delete and Escape.
 const controls_with_keys = "textarea, input[type=range], [aria-haspopup], [role=menu]"
@@ -24,16 +36,19 @@ pub fn press(event: KeyEvent) {
   is_for_strip = selection.strip is not none and not is_for_a_control(event)
   if event.key == "Escape" {
     pen.abandon()
-    if is_for_strip { selection.clear() }
+    if is_for_strip and selection.drag is none { selection.clear() } else { selection.drop_drag() }
   }
 
-  available = if is_for_strip { commands + strip_commands } else { commands }
+  var available = copy commands
+  if is_for_strip { available.extend(strip_commands) }
+  if is_for_strip and tools.tool == :move { available.extend(move_commands) }
   shortcut = @listener.press(event, available) else return
   match shortcut {
     :undo if not pen.stroke.is_empty() => pen.abandon()
     :undo => studio.undo()
     :redo => studio.redo()
     :remove => studio.remove_strip()
+    :nudge(dx, dy) => studio.nudge_strip(dx, dy)
   }
 }
 

@@ -1,5 +1,5 @@
 import test_tabs { css }
-import ./gestures { open_two_strips, selected, strip_a, strip_b, strokes_of }
+import ./gestures { open_two_strips, order, selected, strip_a, strip_b, strokes_of }
 
 with test_tabs
 
@@ -20,4 +20,30 @@ test "keys that are meant for the text field, the slider or a menu never change 
 
   tab.press_in("Tape width", "right")
   expect tab.value("Tape width") == "60"
+}
+
+test "by keyboard alone, a run of arrow keys moves a strip, and is one step" {
+  tab = open_two_strips()
+  tab.press_in("Move", "enter")
+  tab.press_in("Next strip", "enter")
+  for key in ["enter", "down", "down", "down", "shift+right", "shift+right"] { tab.press(key) }
+  for key in ["up", "left", "right", "down", "delete"] { tab.press_in("Your words", key) }
+  expect strokes_of(tab) == [strip_a, [(102, 530), (702, 530)]]
+  expect tab.value("Your words") == order
+  tab.press_in("Undo", "enter")
+  expect strokes_of(tab) == [strip_a, strip_b] and tab.is_disabled("Undo")
+}
+
+test "each strip's run of arrow keys is its own step, and only Move has them" {
+  tab = open_two_strips()
+  tab.click("Move")
+  tab.click("Next strip")
+  for key in ["up", "left", "shift+up", "shift+left", "shift+left"] { tab.press(key) }
+  tab.click("Next strip")
+  for key in ["right", "shift+down"] { tab.press(key) }
+  tab.click("Bend")
+  tab.press("down")
+  expect strokes_of(tab) == [[(88, 189), (688, 189)], [(110, 501), (710, 501)]]
+  tab.click("Undo")
+  expect strokes_of(tab) == [[(88, 189), (688, 189)], strip_b]
 }

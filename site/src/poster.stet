@@ -16,7 +16,7 @@ pub table Shape | label: Str | width: Int | height: Int {
 pub Shape is Json
 
 // A stroke can go this far off the sheet, which is enough for the tape to leave it altogether.
-const bleed = 120
+pub const bleed = 120
 
 // A smaller move than this is only a tremor.
 const shortest_move = 4.0

@@ -1,5 +1,6 @@
 // Feeds the poster's tape out again from the start. This changes only how much of it is shown.
 import ./poster { Stroke }
+import ./selection
 import ./studio
 
 const milliseconds = 3500.0
@@ -11,6 +12,7 @@ pub live strokes = first_part(studio.poster.strokes, @share_shown)
 pub action play() {
   restart if running
 
+  selection.drop_drag()
   @share_shown = 0.0
   start = await Window.next_frame()
   while @share_shown < 1.0 {

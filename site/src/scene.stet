@@ -1,19 +1,29 @@
-// What's on the sheet at this moment, which includes a stroke that's still being drawn.
+// What's on the sheet at this moment, which includes a stroke that's still being drawn or
+// dragged.
 import ./paper
 import ./pen
-import ./poster { tape_along }
+import ./poster { Stroke, tape_along }
 import ./printout { print }
 import ./replay
+import ./selection
 import ./studio
 import ./words { letters_of, split }
 
 pub live width = F64(studio.poster.tape_width)
 
-pub live strokes = replay.strokes
+// While a strip is dragged, its new path stands in for the one in the poster.
+live dragged: List<Stroke> = if selection.drag?.path is some(path) { [path] } else { [] }
+live held = if @dragged.is_empty() { none } else { selection.strip }
+live below: List<Stroke> = replay.strokes[..(@held else replay.strokes.size)]
+live above: List<Stroke> = if @held is some(held) { replay.strokes[held + 1..] } else { [] }
+pub live strokes = @below + @dragged + @above
 
-// These are apart so that, while someone draws, only their newest stroke is laid again.
-live finished_tape = tape_along(replay.strokes, studio.poster.tape_width)
-pub live tape = @finished_tape + tape_along([pen.stroke], studio.poster.tape_width)
+// These are apart so that, while someone draws or drags, only that one stroke is laid again.
+live tape_below = tape_along(@below, studio.poster.tape_width)
+live tape_above = tape_along(@above, studio.poster.tape_width)
+
+pub live tape =
+  @tape_below + tape_along(@dragged + [pen.stroke], studio.poster.tape_width) + @tape_above
 
 live words = split(letters_of(studio.poster.text))
 pub live printout = print(@words, @tape, studio.poster.sheet(), studio.poster.has_upright_tickets)

@@ -1,7 +1,21 @@
 // The strip that's being worked on. It's no part of the poster, so it's neither saved nor undone.
+import ./geometry { Vector }
+import ./poster { Stroke }
+
+// A pointer that went down on the selected strip. Once it has moved, `path` is what the strip's
+// path will be if it's let go.
+pub data Drag { pointer: Int, from: Vector, path: Stroke? = none }
 
 // Its place in the reading order, counted from 0.
 pub var strip: Int? = none
+pub var drag: Drag? = none
 
-pub fn set(place: Int?) { @strip = place }
+pub fn set(place: Int?) {
+  @strip = place
+  drop_drag()
+}
+
 pub fn clear() { set(none) }
+
+pub fn set_drag(take latest: Drag) { @drag = latest }
+pub fn drop_drag() { @drag = none }

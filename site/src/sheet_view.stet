@@ -25,10 +25,10 @@ pub view Sheet() {
     role="img"
     aria-label="The poster"
     on.pointerdown={tools.press(event)}
-    on.pointermove={pen.move(event)}
-    on.pointerup={pen.lift(event)}
-    on.pointercancel={pen.lift(event)}
-    on.lostpointercapture={pen.lift(event)}
+    on.pointermove={tools.move(event)}
+    on.pointerup={tools.lift(event)}
+    on.pointercancel={tools.lift(event)}
+    on.lostpointercapture={tools.lift(event)}
   >
     <Tiles sheet={@sheet} theme={@theme}/>
     for piece in scene.pieces {

@@ -1,11 +1,13 @@
 // Strokes for the other tests to draw with.
 import random
 import ./geometry { Vector }
-import ./poster { Poster, Shape, Stroke, narrowest_tape, widest_tape }
+import ./poster { Point, Poster, Shape, Stroke, narrowest_tape, widest_tape }
 
 pub fn through(corners: [(Int, Int)]) -> List<Vector> {
   corners.map(((x, y)) => Vector { x: F64(x), y: F64(y) })
 }
+
+pub fn stroke_through(corners: [(Int, Int)]) -> Stroke { corners.map(((x, y)) => Point { x, y }) }
 
 // An arc around (500, 400), which starts at the top and goes clockwise.
 pub fn arc(radius: F64, degrees: Int) -> List<Vector> {

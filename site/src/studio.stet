@@ -11,7 +11,7 @@ import ./selection
 import ./themes { Theme }
 
 // Many small changes in a row, which are undone together.
-type Burst = typing | sliding
+type Burst = typing | sliding | nudging
 
 var opening = opening_poster()
 live saved = storage.slot("poster", @opening, on.outside_change: forget_history())
@@ -56,6 +56,13 @@ pub fn reverse_strip() {
   replace_strip(place, [@poster.strokes[place].reversed()])
 }
 
+pub fn nudge_strip(dx: Int, dy: Int) {
+  place = selection.strip else return
+  path = arrange.moved(@poster.strokes[place], @poster.shape, dx, dy)
+  strokes = arrange.replaced(@poster.strokes, place, [path])
+  change_to(Poster { ..@poster, strokes }, part_of: :nudging)
+}
+
 pub fn remove_strip() {
   place = selection.strip else return
   selection.clear()
@@ -90,6 +97,12 @@ pub fn slide_width(tape_width: TapeWidth) {
 
 fn change_to(changed: Poster, part_of: Burst? = none) {
   if changed == @poster { return }
+
+  // A drag is worked out from the tape as it was when it was pressed.
+  if changed.strokes != @poster.strokes or changed.tape_width != @poster.tape_width {
+    selection.drop_drag()
+  }
+
   if part_of is none or part_of != @burst { @history.record(@poster) }
   @burst = part_of
   @saved.set(changed)
@@ -98,6 +111,8 @@ fn change_to(changed: Poster, part_of: Burst? = none) {
 pub fn end_burst() { @burst = none }
 
 pub fn undo() {
+  if selection.drag is not none { return selection.drop_drag() }
+
   selection.clear()
   var earlier = copy @poster
   if @history.undo(edit earlier) { @saved.set(earlier) }

@@ -4,6 +4,7 @@ import widgets/menus { Menu, MenuItem }
 import ./download
 import ./patterns { Pattern }
 import ./replay
+import ./selection
 import ./studio
 
 fn draw(pattern: Pattern) {
@@ -25,7 +26,11 @@ pub view Toolbar() {
     <button class="ghost" disabled={studio.poster.strokes.is_empty()} on.click={replay.play()}>
       <Icon name={icons.play}/>"Replay"
     </button>
-    <button class="ghost" disabled={not studio.history.can_undo()} on.click={studio.undo()}>
+    <button
+      class="ghost"
+      disabled={not studio.history.can_undo() and selection.drag is none}
+      on.click={studio.undo()}
+    >
       <Icon name={icons.undo_2}/>"Undo"
     </button>
     <button class="ghost" disabled={not studio.history.can_redo()} on.click={studio.redo()}>

@@ -1,10 +1,11 @@
 // Which tool is chosen, and what the pointer does with it.
+import ./arrange
 import ./geometry { Vector }
 import ./pen
 import ./picking
 import ./poster { strip_along }
 import ./replay
-import ./selection
+import ./selection { Drag }
 import ./studio
 
 pub table Tool | label: Str {
@@ -14,11 +15,23 @@ pub table Tool | label: Str {
   cut          | "Cut"
 }
 
+// Until the pointer has gone this many pixels, it's only selecting. A finger is the less steady.
+const mouse_slack = 3.0
+const finger_slack = 6.0
+
 pub var tool = Tool.draw
 
 pub fn choose(chosen: Tool) {
-  if chosen == :draw { selection.clear() } else { pen.abandon() }
+  if chosen == @tool { return }
+  pen.abandon()
+  select(if chosen == :draw { none } else { selection.strip })
   @tool = chosen
+}
+
+// This also ends a run of arrow keys.
+fn select(place: Int?) {
+  selection.set(place)
+  studio.end_burst()
 }
 
 // Goes round from the last strip to the first, and back.
@@ -26,19 +39,52 @@ pub fn select_neighbor(is_next: Bool) {
   replay.finish()
   count = studio.poster.strokes.size
   place = if is_next { (selection.strip else -1) + 1 } else { (selection.strip else count) - 1 }
-  selection.set(place.floor_mod(count))
+  select(place.floor_mod(count))
 }
 
 pub fn press(event: PointerEvent) {
   if @tool == :draw { return pen.press(event) }
-  if event.button != 0 { return }
+
+  // As with the pen, a second finger is ignored.
+  if event.button != 0 or (selection.drag?.pointer else event.id) != event.id { return }
 
   replay.finish()
   strips = studio.poster.strokes.map(stroke => strip_along(stroke, studio.poster.tape_width))
-  pick = picking.topmost(strips, position_of(event)) else return selection.clear()
-  selection.set(pick.strip)
+  from = position_of(event)
+  pick = picking.topmost(strips, from) else return select(none)
+  select(pick.strip)
+  selection.set_drag(Drag { pointer: event.id, from })
 }
 
+pub fn move(event: PointerEvent) {
+  if @tool == :draw { return pen.move(event) }
+  (place, drag) = held_by(event) else return
+  pull = position_of(event) - drag.from
+  pixels = pull.length() * event.width / F64(studio.poster.shape.width)
+  if drag.path is none and pixels < if event.touch { finger_slack } else { mouse_slack } { return }
+
+  (dx, dy) = (pull.x.round().to_int_clamped(), pull.y.round().to_int_clamped())
+  path = match @tool {
+    :move => arrange.moved(studio.poster.strokes[place], studio.poster.shape, dx, dy)
+    else => return
+  }
+
+  selection.set_drag(Drag { ..drag, path })
+}
+
+pub fn lift(event: PointerEvent) {
+  if @tool == :draw { return pen.lift(event) }
+  (place, drag) = held_by(event) else return
+  selection.drop_drag()
+  if drag.path is some(path) { studio.replace_strip(place, [path]) }
+}
+
+fn held_by(event: PointerEvent) -> (Int, Drag)? {
+  drag = try selection.drag
+  if drag.pointer == event.id { (try selection.strip, drag) } else { none }
+}
+
+// Unlike a stroke's points, this may be any distance off the sheet.
 fn position_of(event: PointerEvent) -> Vector {
   shape = studio.poster.shape
   Vector {

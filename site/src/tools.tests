@@ -1,6 +1,8 @@
 import test_tabs { css }
 import ./gestures {
-  click_at, download, draw, open_two_strips, open_with, selected, strokes_of, svg_of,
+  click_at, download, draw, first_letter, open_still, open_two_strips, open_with, order, point_at,
+  printed, queued, saved_poster, selected, start_drawing, strip_a, strip_b, strokes_of, svg_of,
+  words_where,
 }
 
 with test_tabs
@@ -101,4 +103,121 @@ test "the tools fit a phone" {
   tab.click("Next strip")
   expect not tab.overflows_horizontally(css("html"))
   expect tab.bounding_box(css("#aids")) == tab.bounding_box(css("#poster"))
+}
+
+test "words make way for a strip in mid-drag, and Escape puts all back" {
+  tab = open_two_strips()
+  start = svg_of(tab)
+  draw(tab, [(900, 60), (900, 340)])
+  (first, second) = (first_letter(tab, 1), first_letter(tab, 2))
+  before = svg_of(tab)
+  tab.click("Move")
+  start_drawing(tab, [(900, 200), (600, 200), (360, 200)])
+  expect (first_letter(tab, 1), first_letter(tab, 2)) == (first, second)
+  expect words_where(tab, at => at.y == 200.0 and at.x > 390.0) == "pizza with extra"
+  expect words_where(tab, at => at.y == 500.0).starts_with("olives")
+  expect "{printed(tab)} {queued(tab)}".trim() == order
+
+  tab.press("escape")
+  point_at(tab, 300, 200)
+  tab.pointer_up()
+  expect svg_of(tab) == before and selected(tab) == 3
+
+  draw(tab, [(900, 200), (360, 200)])
+  expect strokes_of(tab) == [strip_a, strip_b, [(360, 60), (360, 340)]]
+  tab.press("escape")
+  click_at(tab, 360, 200)
+  expect selected(tab) == 3
+  tab.click("Undo")
+  expect svg_of(tab) == before
+  tab.click("Undo")
+  expect svg_of(tab) == start and tab.is_disabled("Undo")
+}
+
+test "a strip stops whole at the limit, and moving it back gives back the poster" {
+  tab = open_two_strips()
+  start = svg_of(tab)
+  tab.click("Move")
+  draw(tab, [(650, 200), (50, 200)])
+  expect strokes_of(tab) == [[(-120, 200), (480, 200)], strip_b]
+  expect words_where(tab, at => at.y == 200.0) == "one large pizza with extra"
+  draw(tab, [(200, 200), (420, 200)])
+  expect svg_of(tab) == start
+
+  // Held by its edge, it needs the pointer to go further off the sheet than a stroke can.
+  tab.click("Draw")
+  draw(tab, [(900, 60), (900, 340)])
+  tab.click("Move")
+  draw(tab, [(875, 200), (-150, 200)])
+  expect strokes_of(tab)[2] == [(-120, 60), (-120, 340)]
+}
+
+test "a shaky click, or a drag that ends where it began, is no step" {
+  tab = open_two_strips()
+  tab.click("Move")
+  draw(tab, [(400, 200), (402, 201)])
+  draw(tab, [(400, 500), (400, 600), (400, 500)])
+  expect selected(tab) == 2 and tab.is_disabled("Undo")
+}
+
+test "Undo during a drag only drops that drag, by its key or its button" {
+  tab = open_two_strips()
+  if each(false, true) { tab.click("Midnight") }
+  before = saved_poster(tab)
+  tab.click("Move")
+  start_drawing(tab, [(400, 200), (400, 300)])
+  if each(false, true) { tab.press("ctrl+z") } else { tab.press_in("Undo", "enter") }
+  expect first_letter(tab, 1) == "translate(171.5 200.0) rotate(0.0)"
+  tab.pointer_up()
+  expect saved_poster(tab) == before and selected(tab) == 1 and tab.is_disabled("Redo")
+}
+
+test "whatever else is done to the tape in mid-drag drops the drag" {
+  set_time_limit(120s)
+  tab = open_two_strips()
+  for button in ["Bend", "Draw", "Next strip", "Reverse", "Later", "Square", "Replay", "Remove"] {
+    tab.click("Move")
+    start_drawing(tab, [(400, 200), (400, 300)])
+    tab.press_in(button, "enter")
+    after = strokes_of(tab)
+    point_at(tab, 400, 350)
+    tab.pointer_up()
+    expect strokes_of(tab) == after and after.flatten().all(((_, y)) => y < 250 or y >= 500)
+    tab.press("ctrl+z")
+    expect strokes_of(tab) == [strip_a, strip_b] and tab.is_disabled("Undo")
+  }
+}
+
+test "another tab's change ends a drag, and is kept" {
+  tab = open_two_strips()
+  other = open_still()
+  tab.click("Move")
+  start_drawing(tab, [(400, 500), (400, 600)])
+  other.click("Move")
+  click_at(other, 400, 200)
+  other.click("Remove")
+  point_at(tab, 400, 700)
+  tab.pointer_up()
+  expect strokes_of(tab) == [strip_b] and selected(tab) == 0 and tab.is_disabled("Undo")
+}
+
+test "a finger moves a strip, a second one is ignored, and an interrupted move is kept" {
+  tab = open_two_strips()
+  sheet = css("#poster")
+  tab.click("Move")
+  tab.finger_down(sheet, 400.0, 200.0)
+  tab.finger_down(sheet, 400.0, 500.0, finger: 2)
+  tab.finger_move(sheet, 400.0, 700.0, finger: 2)
+  tab.finger_up(finger: 2)
+  tab.finger_move(sheet, 450.0, 300.0)
+  tab.cancel_touch()
+  expect strokes_of(tab) == [[(150, 300), (750, 300)], strip_b] and selected(tab) == 1
+}
+
+test "choosing a tool drops a stroke that's being drawn" {
+  tab = open_two_strips()
+  start_drawing(tab, [(100, 700), (400, 700)])
+  tab.press_in("Move", "enter")
+  tab.pointer_up()
+  expect strokes_of(tab) == [strip_a, strip_b]
 }

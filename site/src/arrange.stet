@@ -1,5 +1,6 @@
 // The rules for changing one strip among the others.
-import ./poster { Point, Shape, Stroke, bleed }
+import ./path { Path }
+import ./poster { Point, Poster, Shape, Stroke, bleed }
 
 // Puts any number of pieces in a strip's place. Every change to a strip's path goes through this.
 pub fn replaced(strokes: [Stroke], place: Int, pieces: [Stroke]) -> List<Stroke> {
@@ -69,4 +70,29 @@ fn shift_within(coordinates: [Int], side: Int, wanted: Int) -> Int {
   lowest = coordinates.min() else return 0
   highest = coordinates.max() else return 0
   wanted.clamp(min(-bleed - lowest, 0), max(side + bleed - highest, 0))
+}
+
+// Tears a path in two, this far along it. Returns none if a piece would be too short to be drawn.
+pub fn torn(poster: Poster, stroke: [Point], along: F64) -> (Stroke, Stroke)? {
+  // The pieces meet at the tear, and have the path's own points, once each and in order.
+  claim if result is some((first, second)) {
+    first.size >= 1
+      and second.size >= 1
+      and first[first.size - 1] == second[0]
+      and first[..first.size - 1] + second[1..] == stroke
+  }
+
+  claim if result is some((first, second)) {
+    poster.is_worth_laying(first) and poster.is_worth_laying(second)
+  }
+
+  path = Path(stroke)
+  next = path.next_point(along)
+  tear = poster.shape.point_near(path.at(along))
+  (first, second) = (stroke[..next] + [tear], [tear] + stroke[next..])
+  if poster.is_worth_laying(first) and poster.is_worth_laying(second) {
+    (first, second)
+  } else {
+    none
+  }
 }

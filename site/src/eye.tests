@@ -1,5 +1,6 @@
 // Helpers that look at a poster as an eye would, without the overlap test that the layout uses.
 import ./geometry { Vector }
+import ./poster { Point }
 import ./tape { Slice }
 
 // A ray from a point inside a shape crosses its outline an odd number of times.
@@ -23,4 +24,24 @@ pub fn corners_in(path: Str) -> List<Vector> {
     (x, y) = corner.cut(',')
     Vector { x: try x.to_float(), y: try y?.to_float() }
   })
+}
+
+pub fn length_of(stroke: [Point]) -> F64 {
+  var length = 0.0
+  for i in 1..stroke.size {
+    length += (stroke[i].vector() - stroke[i - 1].vector()).length()
+  }
+
+  length
+}
+
+pub fn distance_to(stroke: [Point], point: Vector) -> F64 {
+  var least = F64.infinity()
+  for i in 1..stroke.size {
+    (a, b) = (stroke[i - 1].vector(), stroke[i].vector())
+    share = (point - a).along(b - a) / max((b - a).along(b - a), 1.0)
+    least = min(least, (a.toward(b, share.clamp(0.0, 1.0)) - point).length())
+  }
+
+  least
 }

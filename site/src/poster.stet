@@ -55,9 +55,19 @@ pub fn Poster.sheet(self) -> Bounds {
 
 // Where a position in a box of some other size falls, once that box is stretched over the sheet.
 pub fn Shape.point_stretched_from(self, size: Vector, position: Vector) -> Point {
+  @point_near(@position_stretched_from(size, position))
+}
+
+// Unlike a stroke's points, this may be any distance off the sheet.
+pub fn Shape.position_stretched_from(self, size: Vector, position: Vector) -> Vector {
+  Vector { x: position.x * F64(@width) / size.x, y: position.y * F64(@height) / size.y }
+}
+
+// The nearest point that a stroke can have.
+pub fn Shape.point_near(self, position: Vector) -> Point {
   Point {
-    x: (position.x * F64(@width) / size.x).round().to_int_clamped(-bleed, @width + bleed),
-    y: (position.y * F64(@height) / size.y).round().to_int_clamped(-bleed, @height + bleed),
+    x: position.x.round().to_int_clamped(-bleed, @width + bleed),
+    y: position.y.round().to_int_clamped(-bleed, @height + bleed),
   }
 }
 

@@ -27,8 +27,8 @@ pub view Sheet() {
     on.pointerdown={tools.press(event)}
     on.pointermove={tools.move(event)}
     on.pointerup={tools.lift(event)}
-    on.pointercancel={tools.lift(event)}
-    on.lostpointercapture={tools.lift(event)}
+    on.pointercancel={tools.finish(event)}
+    on.lostpointercapture={tools.finish(event)}
   >
     <Tiles sheet={@sheet} theme={@theme}/>
     for piece in scene.pieces {

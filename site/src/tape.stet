@@ -26,22 +26,35 @@ pub type Side = face | back | curl(Int)
 // How a slice meets the one beside it.
 pub type Joint = flat | crease | tear
 
-pub data Slice { from: Rib, to: Rib, side: Side = :face, start: Joint = :flat, end: Joint = :flat }
+// `span` is how far along its stroke the slice starts and ends.
+pub data Slice {
+  from: Rib,
+  to: Rib,
+  side: Side = :face,
+  start: Joint = :flat,
+  end: Joint = :flat,
+  span: (F64, F64) = (0.0, 0.0),
+}
 
 pub fn slice_length(width: F64) -> F64 { width / F64(route.steps_per_width) }
 
 // Each stroke is a new strip, which starts face up.
 pub fn lay(stroke: [Vector], width: F64) -> List<Slice> {
   legs = route.legs(stroke, width)
-  var tape = List<Slice>()
+  var tape = List<Slice>(), steps_before = 0.0
   for i, leg in legs {
     // A fold swaps the paper's edges.
     first = tape.last()?.to.reversed() else rib_at(leg, 0, width)
     is_last = i == legs.size - 1
     last = if is_last { rib_at(leg, leg.size - 1, width) } else { crease(leg, legs[i + 1], width) }
-    ribs = [first] + ribs_between(leg, first, last, width) + [last]
+    ribs = [(first, 0.0)] + ribs_between(leg, first, last, width) + [(last, F64(leg.size - 1))]
+    distances = ribs.map(((_, steps)) => (steps_before + steps) * slice_length(width))
+    steps_before += F64(leg.size - 1)
 
-    var slices = List.filled_by(ribs.size - 1, at => Slice { from: ribs[at], to: ribs[at + 1] })
+    var slices = List.filled_by(ribs.size - 1, at => {
+      Slice { from: ribs[at].0, to: ribs[at + 1].0, span: (distances[at], distances[at + 1]) }
+    })
+
     slices[0].start = if i == 0 { :tear } else { :crease }
     slices[ribs.size - 2].end = if is_last { :tear } else { :crease }
     if tape.last()?.side == Side.face { turn_over(edit slices) }
@@ -89,17 +102,18 @@ fn crease(before: [Vector], after: [Vector], width: F64) -> Rib {
 }
 
 // Ribs are spaced along the side of the letters that's on the inside of a bend, so that letters
-// fan out there and don't collide.
-fn ribs_between(leg: [Vector], first: Rib, last: Rib, width: F64) -> List<Rib> {
+// fan out there and don't collide. Each comes with how many of the route's steps it is along the
+// leg.
+fn ribs_between(leg: [Vector], first: Rib, last: Rib, width: F64) -> List<(Rib, F64)> {
   steps = List.filled_by(leg.size - 1, i => inner_length(leg, i, width))
   end = steps.sum() - overhang(last, heading(leg, leg.size - 1), width)
-  var ribs = List<Rib>(), passed = 0.0
+  var ribs = List<(Rib, F64)>(), passed = 0.0
   var next = overhang(first, heading(leg, 0), width)
   for i, step in steps {
     while next < min(passed + step, end) {
       share = (next - passed) / step
       direction = heading(leg, i).toward(heading(leg, i + 1), share).unit()
-      ribs.push(across(leg[i].toward(leg[i + 1], share), direction, width))
+      ribs.push((across(leg[i].toward(leg[i + 1], share), direction, width), F64(i) + share))
       next += slice_length(width)
     }
 

@@ -1,6 +1,8 @@
 // Which tool is chosen, and what the pointer does with it.
+import widgets/toasts
 import ./arrange
 import ./geometry { Vector }
+import ./path { Path }
 import ./pen
 import ./picking
 import ./poster { strip_along }
@@ -53,7 +55,11 @@ pub fn press(event: PointerEvent) {
   from = position_of(event)
   pick = picking.topmost(strips, from) else return select(none)
   select(pick.strip)
-  selection.set_drag(Drag { pointer: event.id, from })
+
+  // A strip may cross itself, so only the part of its path that's under this slice is searched.
+  (start, end) = strips[pick.strip][pick.slice].span
+  along = Path(studio.poster.strokes[pick.strip]).nearest(from, start, end)
+  selection.set_drag(Drag { pointer: event.id, from, along })
 }
 
 pub fn move(event: PointerEvent) {
@@ -73,6 +79,28 @@ pub fn move(event: PointerEvent) {
 }
 
 pub fn lift(event: PointerEvent) {
+  if @tool == :cut and held_by(event) is some((place, drag)) {
+    is_click = (position_of(event) - drag.from).length() < F64(studio.poster.tape_width) / 2.0
+    if is_click { cut(place, drag.along) }
+  }
+
+  finish(event)
+}
+
+fn cut(place: Int, along: F64) {
+  (first, second) = arrange.torn(studio.poster, studio.poster.strokes[place], along) else {
+    toasts.show(
+      "That would leave a piece that's too short. Cut further from the end.",
+      kind: :warning,
+    )
+    return
+  }
+
+  studio.replace_strip(place, [first, second])
+}
+
+// A drag that's interrupted is kept, as a stroke is.
+pub fn finish(event: PointerEvent) {
   if @tool == :draw { return pen.lift(event) }
   (place, drag) = held_by(event) else return
   selection.drop_drag()
@@ -84,11 +112,7 @@ fn held_by(event: PointerEvent) -> (Int, Drag)? {
   if drag.pointer == event.id { (try selection.strip, drag) } else { none }
 }
 
-// Unlike a stroke's points, this may be any distance off the sheet.
 fn position_of(event: PointerEvent) -> Vector {
-  shape = studio.poster.shape
-  Vector {
-    x: event.x * F64(shape.width) / event.width,
-    y: event.y * F64(shape.height) / event.height,
-  }
+  on_screen = Vector { x: event.width, y: event.height }
+  studio.poster.shape.position_stretched_from(on_screen, Vector { x: event.x, y: event.y })
 }

@@ -221,3 +221,48 @@ test "choosing a tool drops a stroke that's being drawn" {
   tab.pointer_up()
   expect strokes_of(tab) == [strip_a, strip_b]
 }
+
+test "Cut tears a strip in two, unless a piece would be too short" {
+  tab = open_two_strips()
+  start = svg_of(tab)
+  tab.click("Cut")
+  click_at(tab, 110, 200)
+  expect tab.has_text(css(".toast"), "too short") and tab.is_disabled("Undo")
+
+  click_at(tab, 360, 200)
+  expect strokes_of(tab) == [[(100, 200), (360, 200)], [(360, 200), (700, 200)], strip_b]
+  expect words_where(tab, at => at.y == 200.0 and at.x < 360.0) == "one large"
+  expect words_where(tab, at => at.y == 200.0 and at.x > 360.0) == "pizza with extra"
+  expect words_where(tab, at => at.y == 500.0) == "olives and two cold lemonades please"
+  expect selected(tab) == 1
+
+  tab.click("Next strip")
+  tab.click("Remove")
+  expect queued(tab) == "lemonades please"
+  tab.click("Undo")
+  tab.click("Undo")
+  expect svg_of(tab) == start and tab.is_disabled("Undo")
+}
+
+test "where a strip crosses itself, Cut tears the upper paper, which then starts face up" {
+  tab = open_with("")
+  draw(tab, [(100, 300), (600, 300), (600, 100), (300, 100), (300, 600)])
+  tab.click("Cut")
+  tab.finger_down(css("#poster"), 320.0, 300.0)
+  tab.finger_up()
+  expect strokes_of(tab)[1] == [(300, 300), (300, 600)]
+  tab.click("Remove")
+  expect tab.count(css(".face")) > 0 and tab.count(css(".back, .curl")) == 0
+}
+
+test "a press in Cut that's dropped, interrupted or let go elsewhere cuts nothing" {
+  tab = open_two_strips()
+  tab.click("Cut")
+  start_drawing(tab, [(400, 200)])
+  tab.press("escape")
+  tab.pointer_up()
+  draw(tab, [(400, 200), (400, 400)])
+  tab.finger_down(css("#poster"), 400.0, 500.0)
+  tab.cancel_touch()
+  expect selected(tab) == 2 and tab.is_disabled("Undo")
+}

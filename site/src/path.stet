@@ -17,6 +17,8 @@ pub fn Path.new(stroke: [Point]) -> Path {
   Path { points, distances }
 }
 
+pub fn Path.length(self) -> F64 { @distances[@distances.size - 1] }
+
 // The index of the point that ends the segment which this place is on.
 pub fn Path.next_point(self, along: F64) -> Int {
   @distances.partition_point(it => it <= along).clamp(1, @distances.size - 1)

@@ -1,6 +1,7 @@
 // Which tool is chosen, and what the pointer does with it.
 import widgets/toasts
 import ./arrange
+import ./bend
 import ./geometry { Vector }
 import ./path { Path }
 import ./pen
@@ -70,9 +71,11 @@ pub fn move(event: PointerEvent) {
   if drag.path is none and pixels < if event.touch { finger_slack } else { mouse_slack } { return }
 
   (dx, dy) = (pull.x.round().to_int_clamped(), pull.y.round().to_int_clamped())
+  stroke = studio.poster.strokes[place]
   path = match @tool {
-    :move => arrange.moved(studio.poster.strokes[place], studio.poster.shape, dx, dy)
-    else => return
+    :move => arrange.moved(stroke, studio.poster.shape, dx, dy)
+    :bend => bend.bent(studio.poster, stroke, drag.along, Vector { x: F64(dx), y: F64(dy) })
+    :draw | :cut => return
   }
 
   selection.set_drag(Drag { ..drag, path })

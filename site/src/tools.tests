@@ -266,3 +266,24 @@ test "a press in Cut that's dropped, interrupted or let go elsewhere cuts nothin
   tab.cancel_touch()
   expect selected(tab) == 2 and tab.is_disabled("Undo")
 }
+
+test "Bend makes a smooth dip through the pointer, live, and leaves the rest alone" {
+  tab = open_two_strips()
+  on_b = List.filled_by(5, i => first_letter(tab, 7 + i))
+  start = svg_of(tab)
+  tab.click("Bend")
+  start_drawing(tab, [(400, 200), (400, 400), (400, 260)])
+  expect words_where(tab, at => 215.0 < at.y < 300.0) == "pizza with extra"
+  tab.pointer_up()
+
+  [dip, other] = strokes_of(tab) else panic("expected two strips")
+  expect dip.has((400, 260)) and other == strip_b
+  expect dip[..2] == [(100, 200), (220, 200)] and dip[dip.size - 2..] == [(580, 200), (700, 200)]
+  expect tab.count(css(".crease")) == 0
+  expect words_where(tab, at => at.y < 300.0) == "one large pizza with extra olives"
+  expect List.filled_by(5, i => first_letter(tab, 7 + i)) == on_b
+
+  draw(tab, [(400, 500), (400, 600), (400, 500)])
+  tab.click("Undo")
+  expect svg_of(tab) == start and tab.is_disabled("Undo")
+}

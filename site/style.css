@@ -189,6 +189,8 @@ h1, h2, p { margin: 0 }
   align-items: center;
 }
 
+.strip-chooser button { color: inherit }
+
 #selected {
   min-width: 5.5rem;
   font-size: 0.8rem;
@@ -241,8 +243,8 @@ h1, h2, p { margin: 0 }
   vector-effect: non-scaling-stroke;
 }
 
-.outline { fill: none; stroke: var(--ink); stroke-width: 5px }
-.outline path + path { stroke: var(--highlighter); stroke-width: 2.5px }
+.outline { fill: none; stroke: var(--ink); stroke-width: 3.5px }
+.outline path + path { stroke: var(--highlighter); stroke-width: 2px }
 
 .marker path { fill: var(--ink); stroke: var(--paper); stroke-width: 1.5px }
 .marker text { fill: var(--paper); font: bold 20px var(--font-ticket); text-anchor: middle }
@@ -330,7 +332,11 @@ h1, h2, p { margin: 0 }
 @media (width < 35rem) {
   .toolbar > button { flex: 1 1 30%; padding-inline: 0.3rem }
   .toolbar > .ghost { order: 1 }
-  .tools { justify-content: center }
+
+  /* The strip's buttons go under the sheet, so that all of that is on a phone's first screen. */
+  .tools { display: contents }
+  .strip-chooser, .strip-buttons { order: 1; justify-content: center }
+  .style-controls { order: 2 }
   .tools .segmented, .strip-buttons { width: 100% }
   .tools .segmented button, .strip-buttons button { flex: 1; padding-inline: 0.2rem }
 }

@@ -95,9 +95,9 @@ test "any bend takes its point along, and leaves the path beyond three widths" (
 
   var before_it: Stroke = [], after_it: Stroke = []
   for i, point in stroke {
-    away = length_of(stroke[..=i]) - along
-    if away < -3.0 * width { before_it.push(point) }
-    if away > 3.0 * width { after_it.push(point) }
+    place = length_of(stroke[..=i])
+    if place < along - 3.0 * width { before_it.push(point) }
+    if place > along + 3.0 * width { after_it.push(point) }
   }
 
   expect after.starts_with(before_it) and after.ends_with(after_it)

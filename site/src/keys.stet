@@ -27,18 +27,23 @@ const move_commands = [
   Command { id: Shortcut.nudge(0, 1), label: "Move a little down", keys: "shift+down" },
 ]
 
-// These controls have their own uses for the arrows, Delete and Escape.
+// These controls have their own uses for the arrows and Delete. An open menu takes Escape too.
+const open_menu = "[role=menu]"
 const controls_with_keys = "textarea, input[type=range], [aria-haspopup], [role=menu]"
 
 var listener = Listener()
 
 pub fn press(event: KeyEvent) {
-  is_for_strip = selection.strip is not none and not is_for_a_control(event)
   if event.key == "Escape" {
     pen.abandon()
-    if is_for_strip and selection.drag is none { selection.clear() } else { selection.drop_drag() }
+    if selection.drag is not none {
+      selection.drop_drag()
+    } else if not is_in(event, open_menu) {
+      selection.clear()
+    }
   }
 
+  is_for_strip = selection.strip is not none and not is_in(event, controls_with_keys)
   var available = copy commands
   if is_for_strip { available.extend(strip_commands) }
   if is_for_strip and tools.tool == :move { available.extend(move_commands) }
@@ -52,7 +57,7 @@ pub fn press(event: KeyEvent) {
   }
 }
 
-fn is_for_a_control(event: KeyEvent) -> Bool {
+fn is_in(event: KeyEvent, selector: Str) -> Bool {
   target = browser.event_of(event.handle)?.target?.as<browser.Element>() else return false
-  target.closest(controls_with_keys) is not none
+  target.closest(selector) is not none
 }

@@ -1,5 +1,5 @@
 import test_tabs { css }
-import ./gestures { open_two_strips, order, selected, strip_a, strip_b, strokes_of }
+import ./gestures { click_at, open_two_strips, order, selected, strip_a, strip_b, strokes_of }
 
 with test_tabs
 
@@ -20,6 +20,18 @@ test "keys that are meant for the text field, the slider or a menu never change 
 
   tab.press_in("Tape width", "right")
   expect tab.value("Tape width") == "60"
+}
+
+test "Escape selects none from a field too, and a press on a strip takes the keys from it" {
+  tab = open_two_strips()
+  field = each("Your words", "Tape width", "Download")
+  tab.click("Move")
+  tab.click("Next strip")
+  tab.press_in(field, "escape")
+  expect selected(tab) == 0
+  click_at(tab, 400, 200)
+  tab.press("delete")
+  expect strokes_of(tab) == [strip_b]
 }
 
 test "by keyboard alone, a run of arrow keys moves a strip, and is one step" {

@@ -1,6 +1,12 @@
-import ./eye { distance_to, length_of }
-import ./poster { strip_along }
+import random
+import ./bend { bent }
+import ./eye { distance_to, is_inside, length_of }
+import ./geometry { Vector }
+import ./lettering { glyphs }
+import ./poster { strip_along, tape_along }
+import ./printout { print }
 import ./strokes { scribbled_poster, stroke_through }
+import ./words { letters_of, split }
 
 test "a moved path stops whole at each limit, and slides along it" {
   path = stroke_through([(100, 200), (700, 300)])
@@ -30,5 +36,42 @@ test "a cut at the middle of any slice tears the path right there" (seed: u64) {
     expect (second[0].vector() - middle).length() < F64(poster.tape_width) / 4.0 + 1.0
     expect distance_to(stroke, second[0].vector()) < 0.71
     expect length_of(first).is_near(along, 1.5)
+  }
+}
+
+fn rearranged(poster: Poster, edit rng: random.Rng) -> Poster {
+  place = rng.below(poster.strokes.size)
+  stroke = poster.strokes[place]
+  along = length_of(stroke) * rng.float()
+  (dx, dy) = (rng.below(801) - 400, rng.below(801) - 400)
+  pieces: List<Stroke> = match rng.below(4) {
+    0 => [moved(stroke, poster.shape, dx, dy)]
+    1 => [bent(poster, stroke, along, Vector { x: F64(dx), y: F64(dy) })]
+    2 => if torn(poster, stroke, along) is some((a, b)) { [a, b] } else { [stroke] }
+    else => [stroke.reversed()]
+  }
+
+  strokes = replaced(poster.strokes, place, pieces)
+  Poster { ..poster, strokes: swapped(strokes, place, rng.below(strokes.size)) }
+}
+
+test "however the strips are arranged, each letter is in plain view or queued, in order" (
+  seed: u64,
+) {
+  set_time_limit(120s)
+  var poster = scribbled_poster(seed), rng = random.new(seed)
+  for _ in 0..8 { poster = rearranged(poster, edit rng) }
+
+  words = split(letters_of("two eggs on rye\ntea\n".repeat(12)))
+  tape = tape_along(poster.strokes, poster.tape_width)
+  printout = print(words, tape, poster.sheet(), rng.chance(0.5))
+  expect printout.printed().map(it => it.word) + printout.queue == words
+  for word in printout.printed() {
+    for glyph in glyphs(word, tape) {
+      at = glyph.middle
+      top = tape.find_last_where(slice => is_inside(at, slice)) else -1
+      expect word.start <= top < word.end and tape[top].side == :face
+      expect 0.0 < at.x < F64(poster.shape.width) and 0.0 < at.y < F64(poster.shape.height)
+    }
   }
 }

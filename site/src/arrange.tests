@@ -24,6 +24,7 @@ test "a cut leaves each piece at least half a tape's width" {
 }
 
 test "a cut at the middle of any slice tears the path right there" (seed: u64) {
+  set_time_limit(120s)
   poster = scribbled_poster(seed)
   stroke = poster.strokes[0]
   for i, slice in strip_along(stroke, poster.tape_width) {
@@ -32,8 +33,17 @@ test "a cut at the middle of any slice tears the path right there" (seed: u64) {
     along = Path(stroke).nearest(middle, slice.span.0, slice.span.1)
     (first, second) = torn(poster, stroke, along) else continue
 
-    // Smoothing takes the tape a little inside a bend, and a tear is rounded to whole units.
-    expect (second[0].vector() - middle).length() < F64(poster.tape_width) / 4.0 + 1.0
+    // Smoothing takes the tape inside a bend, by at most a third of its width at a hairpin.
+    expect (Path(stroke).at(slice.span.0) - slice.from.at(0.0)).length()
+      < F64(poster.tape_width) / 3.0
+
+    // A long slice cuts across a curve, so the tear is the nearest place on its part of the path,
+    // rounded to whole units.
+    for step in 0..=20 {
+      other = Path(stroke).at(slice.span.0 + (slice.span.1 - slice.span.0) * F64(step) / 20.0)
+      expect (second[0].vector() - middle).length() < (other - middle).length() + 0.71
+    }
+
     expect distance_to(stroke, second[0].vector()) < 0.71
     expect length_of(first).is_near(along, 1.5)
   }

@@ -90,7 +90,9 @@ test "any bend takes its point along, and leaves the path beyond three widths" (
   along = length_of(stroke[..=held])
   pull = Vector { x: rng.normal(), y: rng.normal() } * [10.0, 100.0, 600.0][rng.below(3)]
   after = bent(poster, stroke, along, pull)
-  expect poster.is_worth_laying(after)
+
+  // A scribble may be too short already, as a strip is once its tape has been widened.
+  expect poster.is_worth_laying(after) or after == stroke
   expect after.all(point => poster.shape.point_near(point.vector()) == point)
 
   var before_it: Stroke = [], after_it: Stroke = []

@@ -14,7 +14,11 @@ const commands: List<Command<Shortcut>> = [
   Command { id: Shortcut.redo, label: "Redo", keys: "mod+y" },
 ]
 
-const strip_commands = [Command { id: Shortcut.remove, label: "Remove", keys: "delete" }]
+// A Mac laptop's delete key is Backspace.
+const strip_commands = [
+  Command { id: Shortcut.remove, label: "Remove", keys: "delete" },
+  Command { id: Shortcut.remove, label: "Remove", keys: "backspace" },
+]
 
 const move_commands = [
   Command { id: Shortcut.nudge(-10, 0), label: "Move left", keys: "left" },
@@ -27,7 +31,7 @@ const move_commands = [
   Command { id: Shortcut.nudge(0, 1), label: "Move a little down", keys: "shift+down" },
 ]
 
-// These controls have their own uses for the arrows and Delete. An open menu takes Escape too.
+// These controls have their own uses for the keys above. An open menu takes Escape too.
 const open_menu = "[role=menu]"
 const controls_with_keys = "textarea, input[type=range], [aria-haspopup], [role=menu]"
 

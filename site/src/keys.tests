@@ -8,7 +8,7 @@ test "keys that are meant for the text field, the slider or a menu never change 
   tab = open_two_strips()
   tab.click("Move")
   tab.click("Next strip")
-  for key in ["left", "right", "up", "down", "shift+left", "delete"] {
+  for key in ["left", "right", "up", "down", "shift+left", "delete", "backspace"] {
     tab.press_in("Your words", key)
     tab.press_in("Tape width", key)
     tab.press_in("Download", key)

@@ -66,13 +66,14 @@ test "a new order outlasts a reload, which opens in Draw, and a new strip comes 
   expect strokes_of(tab) == [strip_b, strip_a, [(100, 700), (300, 700)]]
 }
 
-test "Remove or the Delete key takes a strip away, and selects none" {
+test "Remove, Delete or Backspace takes a strip away, and selects none" {
+  key: Str? = each(none, "delete", "backspace")
   tab = open_two_strips()
   tab.click("Cut")
   tab.click("Next strip")
-  if each(false, true) { tab.click("Remove") } else { tab.press("delete") }
+  if key is some(name) { tab.press(name) } else { tab.click("Remove") }
   expect selected(tab) == 0 and queued(tab) == "and two cold lemonades please"
-  tab.press("delete")
+  tab.press(key else "delete")
   expect strokes_of(tab) == [strip_b]
   tab.click("Undo")
   expect strokes_of(tab) == [strip_a, strip_b] and tab.is_disabled("Undo")

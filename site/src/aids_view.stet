@@ -12,7 +12,9 @@ const marker_margin = 40.0
 
 pub view Aids(sheet: Bounds) {
   <svg id="aids" viewBox="0 0 {sheet.right} {sheet.bottom}" aria-hidden="true">
-    if scene.strokes.get(selection.strip else -1) is some(stroke) { <Outline stroke={stroke}/> }
+    if scene.strokes.get(selection.strip else -1) is some(stroke) {
+      <Outline stroke={stroke} sheet={sheet}/>
+    }
     for place, stroke in scene.strokes key place {
       if place != selection.strip { <Marker stroke={stroke} place={place} sheet={sheet}/> }
     }
@@ -24,11 +26,18 @@ pub view Aids(sheet: Bounds) {
   </svg>
 }
 
-view Outline(stroke: [Point]) {
+// It shows through any paper that's over the strip, so it's masked wherever that has print.
+view Outline(stroke: [Point], sheet: Bounds) {
   live pieces = paper.pieces(strip_along(stroke, studio.poster.tape_width), [])
   live edges = @pieces.map(piece => paper.free_edges(piece.slices)).join("")
 
-  <g class="outline"><path d={@edges}/><path d={@edges}/></g>
+  <mask id="unprinted" maskUnits="userSpaceOnUse">
+    <rect width={sheet.right} height={sheet.bottom} fill="#fff"/>
+    for ticket in scene.printout.tickets {
+      <path d={ticket.inked_area(scene.tape, studio.poster.has_small_print)} fill="#000"/>
+    }
+  </mask>
+  <g class="outline" mask="url(#unprinted)"><path d={@edges}/><path d={@edges}/></g>
 }
 
 // It stands beside the strip's start, where it hides none of that strip's words.

@@ -26,6 +26,11 @@ pub fn corners_in(path: Str) -> List<Vector> {
   })
 }
 
+// Whether a point is in any of a path's closed shapes.
+pub fn is_filled(point: Vector, path: Str) -> Bool {
+  path.split('Z').list().any(shape => is_within(point, corners_in(shape)))
+}
+
 pub fn length_of(stroke: [Point]) -> F64 {
   var length = 0.0
   for i in 1..stroke.size {
@@ -44,4 +49,29 @@ pub fn distance_to(stroke: [Point], point: Vector) -> F64 {
   }
 
   least
+}
+
+pub data Paper { side: Text, outline: List<Vector> }
+
+fn between(text: Str, before: Str, after: Str) -> Str? {
+  (try text.cut_text(before).1).cut_text(after).0
+}
+
+// The pieces of paper in a downloaded SVG, from the bottom to the top.
+pub fn paper_in(svg: Str) -> List<Paper> {
+  svg.split_text("<path").list().filter_map(path => {
+    tag = path.cut('>').0
+    Paper {
+      side: try between(tag, ` class="`, `"`),
+      outline: corners_in(try between(tag, ` d="`, `"`)),
+    }
+  })
+}
+
+// Where the letters are in a downloaded SVG.
+pub fn letters_in(svg: Str) -> List<Vector> {
+  svg.split_text("<text").list()[1..].map(text => {
+    position = between(text, "translate(", ")") else panic("a letter has no position")
+    corners_in(position.replace(" ", ","))[0]
+  })
 }

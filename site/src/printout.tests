@@ -1,4 +1,4 @@
-import ./eye { corners_in, is_inside }
+import ./eye { corners_in, is_filled, is_inside }
 import ./lettering { Glyph }
 import ./poster { Poster, tape_along }
 import ./strokes { scribbled_poster }
@@ -27,6 +27,19 @@ test "a ticket's tag and small print are on its own paper, face up and in plain 
       expect ticket.start <= top < end and tape[top].side == :face
       expect 0.0 < mark.x < F64(poster.shape.width) and 0.0 < mark.y < F64(poster.shape.height)
     }
+  }
+}
+
+// The selected strip's outline keeps off this area.
+test "all that a ticket prints is within its inked area" (seed: u64) {
+  set_time_limit(120s)
+  poster = scribbled_poster(seed)
+  tape = tape_along(poster.strokes, poster.tape_width)
+  for ticket in printout_of(poster, each(false, true)).tickets {
+    area = ticket.inked_area(tape, true)
+    letters = ticket.words.flat_map(it => glyphs(it, tape)) + ticket.heading_glyphs(tape)
+    shapes = corners_in(ticket.tag(tape)) + corners_in(ticket.barcode(tape))
+    expect (shapes + letters.map(it => it.middle)).filter(it => not is_filled(it, area)) == []
   }
 }
 

@@ -1,36 +1,11 @@
 // These read the finished picture, so they see the order of painting as well as the layout.
 import test_tabs { css }
-import ./eye { corners_in, is_within }
-import ./geometry { Vector }
+import ./eye { is_within, letters_in, paper_in }
 import ./gestures { download, draw, open_still, open_with, start_drawing }
 import ./patterns { Pattern }
 import ./samples { Sample }
 
 with test_tabs
-
-data Paper { side: Text, outline: List<Vector> }
-
-fn between(text: Str, before: Str, after: Str) -> Str? {
-  (try text.cut_text(before).1).cut_text(after).0
-}
-
-// The pieces of paper, from the bottom to the top.
-fn paper_in(svg: Str) -> List<Paper> {
-  svg.split_text("<path").list().filter_map(path => {
-    tag = path.cut('>').0
-    Paper {
-      side: try between(tag, ` class="`, `"`),
-      outline: corners_in(try between(tag, ` d="`, `"`)),
-    }
-  })
-}
-
-fn letters_in(svg: Str) -> List<Vector> {
-  svg.split_text("<text").list()[1..].map(text => {
-    position = between(text, "translate(", ")") else panic("a letter has no position")
-    corners_in(position.replace(" ", ","))[0]
-  })
-}
 
 test "in the picture of each pattern, every letter is on top of the paper's face" {
   set_time_limit(120s)

@@ -1,8 +1,8 @@
 // What makes a line of text look like a restaurant's ticket: a perforation, a numbered tag that
 // points the way to read, a heading and a barcode.
-import ./layout { Layout, Printed, follow_tape }
+import ./layout { Layout, Printed, follow_tape, slices_per_column }
 import ./lettering { Baseline, Glyph, baseline_of }
-import ./paper { path }
+import ./paper { line_along, path }
 import ./room { ink_share }
 import ./tape { Slice }
 
@@ -153,6 +153,37 @@ pub fn Ticket.barcode(self, tape: [Slice]) -> Text {
   }
 
   bars
+}
+
+// The paper that the words, the tag and any small print are on, as a shape to fill.
+pub fn Ticket.inked_area(self, tape: [Slice], has_small_print: Bool) -> Text {
+  var runs = List<(Int, Int)>()
+  for it in @words.sorted_by(word => word.start) {
+    if runs.last() is some((_, end)) and is_only_a_space(tape[end..it.start]) {
+      runs[runs.size - 1].1 = it.end
+    } else {
+      runs.push((it.start, it.end))
+    }
+  }
+
+  for slices in [@heading().size, barcode_slices] {
+    if not has_small_print or slices >= @clear_slices { continue }
+
+    // A heading's last letter leans onto one more slice.
+    baseline = @small_print_baseline(slices)
+    from = if baseline.is_turned { baseline.origin - slices - 1 } else { baseline.origin }
+    runs.push((from, from + slices + 1))
+  }
+
+  runs.map(((from, to)) => inked_band(tape[from..to])).join("")
+}
+
+fn is_only_a_space(gap: [Slice]) -> Bool {
+  gap.size <= slices_per_column and gap.all(slice => slice.end == :flat)
+}
+
+fn inked_band(slices: [Slice]) -> Text {
+  path(line_along(slices, ink_share) + line_along(slices, -ink_share).reversed()) + "Z"
 }
 
 // Small print is lined up with the first letter. On a short turned ticket it would then run over

@@ -1,3 +1,4 @@
+import ./eye { is_filled }
 import ./layout { compose }
 import ./quad { Bounds }
 import ./strokes { through }
@@ -27,4 +28,19 @@ test "the heading runs above the words, and the barcode below them" {
   ticket = tickets_of(compose(split(letters_of("pie")), tape, sheet))[0]
   expect ticket.heading_glyphs(tape)[0].transform() == "translate(167.5 80.8) rotate(0.0)"
   expect ticket.barcode(tape).starts_with("M165.0,116.8 167.0,116.8 167.0,123.1 165.0,123.1Z")
+}
+
+test "the inked area takes in the spaces, but not blank paper or the way to the next strip" {
+  tape = lay(through([(100, 100), (251, 100)]), 60.0) + lay(through([(100, 300), (900, 300)]), 60.0)
+  ticket = tickets_of(compose(split(letters_of("a tea to go")), tape, sheet))[0]
+  points = through([(110, 100), (186, 100), (186, 128), (175, 200), (150, 300), (200, 300)])
+  expect points.map(it => is_filled(it, ticket.inked_area(tape, true)))
+    == [true, true, false, false, true, false]
+}
+
+test "the inked area leaves out small print that's turned off" {
+  tape = lay(through([(100, 100), (900, 100)]), 60.0)
+  ticket = tickets_of(compose(split(letters_of("pie")), tape, sheet))[0]
+  is_on = each(false, true)
+  expect is_filled(through([(270, 81)])[0], ticket.inked_area(tape, is_on)) == is_on
 }

@@ -1,6 +1,6 @@
 import random
 import ./bend { bent }
-import ./eye { distance_to, is_inside, length_of }
+import ./eye { distance_to, length_of, top_at }
 import ./geometry { Vector }
 import ./lettering { glyphs }
 import ./poster { strip_along, tape_along }
@@ -73,13 +73,13 @@ test "however the strips are arranged, each letter is in plain view or queued, i
   for _ in 0..8 { poster = rearranged(poster, edit rng) }
 
   words = split(letters_of("two eggs on rye\ntea\n".repeat(12)))
-  tape = tape_along(poster.strokes, poster.tape_width)
+  tape = tape_along(poster.strips(), poster.tape_width)
   printout = print(words, tape, poster.sheet(), rng.chance(0.5))
   expect printout.printed().map(it => it.word) + printout.queue == words
   for word in printout.printed() {
     for glyph in glyphs(word, tape) {
       at = glyph.middle
-      top = tape.find_last_where(slice => is_inside(at, slice)) else -1
+      top = top_at(at, tape) else -1
       expect word.start <= top < word.end and tape[top].side == :face
       expect 0.0 < at.x < F64(poster.shape.width) and 0.0 < at.y < F64(poster.shape.height)
     }

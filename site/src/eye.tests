@@ -19,6 +19,12 @@ pub fn is_inside(point: Vector, slice: Slice) -> Bool {
   is_within(point, [slice.from.left, slice.to.left, slice.to.right, slice.from.right])
 }
 
+// The slice that's seen at a point. Tucked tape only shows where there's no other.
+pub fn top_at(point: Vector, tape: [Slice]) -> Int? {
+  there = List.filled_by(tape.size, at => at).filter(at => is_inside(point, tape[at]))
+  there.last_where(at => not tape[at].is_tucked) else there.last()
+}
+
 pub fn corners_in(path: Str) -> List<Vector> {
   path.replace("M", "").replace("Z", " ").words().list().filter_map(corner => {
     (x, y) = corner.cut(',')

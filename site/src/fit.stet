@@ -5,7 +5,7 @@ import ./words { letters_of, split }
 
 spec fn holds_every_word(poster: Poster, width: TapeWidth) -> Bool {
   words = split(letters_of(poster.text))
-  compose(words, tape_along(poster.strokes, width), poster.sheet()).printed.size == words.size
+  compose(words, tape_along(poster.strips(), width), poster.sheet()).printed.size == words.size
 }
 
 // Returns the widest tape that leaves no word in the queue. Folds come and go with the width, so a
@@ -18,7 +18,7 @@ pub fn widest_that_fits(poster: Poster) -> TapeWidth? {
 
   words = split(letters_of(poster.text))
   for width in reverse narrowest_tape..=widest_tape {
-    tape = tape_along(poster.strokes, width)
+    tape = tape_along(poster.strips(), width)
     if compose(words, tape, poster.sheet()).queue.is_empty() { return width }
   }
 

@@ -1,7 +1,7 @@
 // These tests look at the result as an eye would, without the overlap test that the layout uses.
-import ./eye { is_inside }
+import ./eye { top_at }
 import ./patterns { Pattern }
-import ./poster { Poster, TapeWidth, tape_along }
+import ./poster { Poster, TapeWidth, tape_along, untucked }
 import ./printout
 import ./quad { Bounds }
 import ./strokes { scribbled_poster, through }
@@ -31,7 +31,7 @@ fn expect_legible(tape: [Slice], width: F64, sheet: Bounds = wide) {
       + print(text, tape, is_upright: true, sheet: sheet).filter(it => it.is_turned) {
     word = glyphs(printed, tape)
     for corner in word.flat_map(glyph => corners_of(glyph, width)) {
-      top = tape.find_last_where(slice => is_inside(corner, slice)) else -1
+      top = top_at(corner, tape) else -1
       expect printed.start <= top < printed.end and tape[top].side == :face
       expect 0.0 < corner.x < F64(sheet.right) and 0.0 < corner.y < F64(sheet.bottom)
     }
@@ -51,14 +51,14 @@ test "on any scribble, each letter is clear of the next, on paper that's in plai
 
 test "and so it is on each pattern, with narrow tape or wide" {
   width: TapeWidth = each(30, 60, 96)
-  expect_legible(tape_along(each(Pattern.all).strokes(:wide), width), F64(width))
+  expect_legible(tape_along(untucked(each(Pattern.all).strokes(:wide)), width), F64(width))
 }
 
 test "and where several strokes cross, bend and leave the sheet" (seed: u64) {
   set_time_limit(120s)
   poster = scribbled_poster(seed)
   expect_legible(
-    tape_along(poster.strokes, poster.tape_width),
+    tape_along(poster.strips(), poster.tape_width),
     F64(poster.tape_width),
     sheet: poster.sheet(),
   )
@@ -76,8 +76,7 @@ fn as_seen(glyph: Glyph, tape: [Slice]) -> Seen {
   onward = if is_in_hebrew { -facing } else { facing }
 
   // A wide letter's very middle is on the line between two slices.
-  at = tape.find_last_where(slice => is_inside(glyph.middle + onward * 0.1, slice))
-    else panic("a letter is off the tape")
+  at = top_at(glyph.middle + onward * 0.1, tape) else panic("a letter is off the tape")
   way = if onward.along(tape[at].from.forward()) > 0.0 { 1 } else { -1 }
   Seen { letter: glyph.letter, slice: at, way }
 }
@@ -111,13 +110,13 @@ test "on any scribble, each ticket reads in order the way that its letters face"
 
 test "and so it does on each pattern, with narrow tape or wide" {
   width: TapeWidth = each(30, 60, 96)
-  expect_in_order(tape_along(each(Pattern.all).strokes(:wide), width), each(false, true))
+  expect_in_order(tape_along(untucked(each(Pattern.all).strokes(:wide)), width), each(false, true))
 }
 
 test "and where there are several strokes" (seed: u64) {
   set_time_limit(120s)
   poster = scribbled_poster(seed)
-  tape = tape_along(poster.strokes, poster.tape_width)
+  tape = tape_along(poster.strips(), poster.tape_width)
   for is_upright in [false, true] { expect_in_order(tape, is_upright, sheet: poster.sheet()) }
 }
 

@@ -1,6 +1,6 @@
 // Proves how words move when more tape is laid. Nothing here runs.
 import ./layout { Printed, compose, need_of }
-import ./poster { Stroke, TapeWidth, strip_along, tape_along }
+import ./poster { Strip, TapeWidth, tape_along }
 import ./quad { Bounds }
 import ./room { is_readable }
 import ./tape { Slice }
@@ -14,17 +14,17 @@ pub spec fn continues(longer: [Slice], tape: [Slice]) -> Bool {
 
 // Adding strokes leaves the earlier tape just as it was. And the page may lay the newest stroke by
 // itself, since that gives the same tape.
-pub proof fn strokes_only_add_tape(strokes: [Stroke], earlier: Size, width: TapeWidth) {
-  require earlier <= strokes.size
-  require every stroke in strokes { strip_along(stroke, width) returns _ }
-  require tape_along(strokes, width) returns _
-  require tape_along(strokes[..earlier], width) returns _
-  require tape_along(strokes[earlier..], width) returns _
+pub proof fn strokes_only_add_tape(strips: [Strip], earlier: Size, width: TapeWidth) {
+  require earlier <= strips.size
+  require every strip in strips { strip.slices(width) returns _ }
+  require tape_along(strips, width) returns _
+  require tape_along(strips[..earlier], width) returns _
+  require tape_along(strips[earlier..], width) returns _
   claim identical(
-    tape_along(strokes, width),
-    tape_along(strokes[..earlier], width) + tape_along(strokes[earlier..], width),
+    tape_along(strips, width),
+    tape_along(strips[..earlier], width) + tape_along(strips[earlier..], width),
   )
-  claim continues(tape_along(strokes, width), tape_along(strokes[..earlier], width))
+  claim continues(tape_along(strips, width), tape_along(strips[..earlier], width))
 }
 
 // More tape can cover a slice, but never uncovers one.

@@ -3,7 +3,7 @@ import ./geometry { Vector }
 import ./tape { Rib, Slice, curl_edge, curl_slices }
 
 // The tape is painted a piece at a time. A piece is too short to loop over itself, so painting them
-// in order puts later paper on top, just as room.stet assumes.
+// in order, the tucked ones first, puts the same paper on top that room.stet assumes.
 const longest_piece = 28
 
 // A piece casts the shadow for a few slices ahead of itself. If the next piece cast that, it would
@@ -29,6 +29,7 @@ pub fn pieces(tape: [Slice], ticket_starts: [Int]) -> List<Piece> {
     }
   }
 
+  found.sort_by(piece => not piece.slices[0].is_tucked)
   found
 }
 
@@ -65,11 +66,11 @@ pub fn curl_face(slices: [Slice]) -> Text {
   path(line_along(slices, 1.0) + far_end(slices[slices.size - 1]) + raised_edge.reversed()) + "Z"
 }
 
-// At a seam, a piece is tucked under the next, or a hairline would show between them.
+// At a seam, a piece reaches under the next, or a hairline would show between them.
 fn far_end(last: Slice) -> List<Vector> {
-  tuck = last.to.forward() * 3.0
+  lap = last.to.forward() * 3.0
   match last.end {
-    :flat => [last.to.at(0.98) + tuck, last.to.at(-0.98) + tuck]
+    :flat => [last.to.at(0.98) + lap, last.to.at(-0.98) + lap]
     :crease => []
     :tear => teeth_across(last.to)
   }

@@ -13,13 +13,14 @@ test "each slice is painted once and casts one shadow, in order" (points: [(u8, 
 }
 
 // A piece is painted as its first slice says, so the rest have to agree with that one.
-test "with several strokes and tickets, each piece has one side and one ticket" (seed: u64) {
+test "tucked tape is painted first, and each piece has one side and one ticket" (seed: u64) {
   poster = scribbled_poster(seed)
-  tape = tape_along(poster.strokes, poster.tape_width)
+  tape = tape_along(poster.strips(), poster.tape_width)
   text = "two eggs\ntea\n".repeat(20)
   starts = print(split(letters_of(text)), tape, poster.sheet(), false).tickets.map(it => it.start)
   cut = pieces(tape, starts)
-  expect cut.flat_map(piece => piece.slices) == tape
+  expect cut.flat_map(piece => piece.slices)
+    == tape.filter(slice => slice.is_tucked) + tape.filter(slice => not slice.is_tucked)
   for piece in cut {
     side = piece.slices[0].side
     for i, slice in piece.slices {

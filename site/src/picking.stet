@@ -27,19 +27,29 @@ pub fn topmost(strips: [List<Slice>], point: Vector) -> Pick? {
     every slice in slices { not is_under(slice, point) }
   }
 
-  // Otherwise it picks paper that's there, with none over it from that strip or a later one.
+  // Otherwise it picks paper that's there. Any other paper there is tucked under it, or else is
+  // tucked just as it is and comes earlier.
   claim if result is some(pick) {
-    is_under(strips[pick.strip][pick.slice], point)
-      and every later in pick.slice + 1..strips[pick.strip].size {
-        not is_under(strips[pick.strip][later], point)
+    is_under(strips[pick.strip][pick.slice], point) and every strip, slices in strips {
+      every at, other in slices {
+        if not is_under(other, point) {
+          true
+        } else if other.is_tucked == strips[pick.strip][pick.slice].is_tucked {
+          strip < pick.strip or (strip == pick.strip and at <= pick.slice)
+        } else {
+          other.is_tucked
+        }
       }
-      and every later in pick.strip + 1..strips.size {
-        every slice in strips[later] { not is_under(slice, point) }
-      }
+    }
   }
 
+  last_under(strips, point, is_tucked: false) else last_under(strips, point, is_tucked: true)
+}
+
+fn last_under(strips: [List<Slice>], point: Vector, is_tucked: Bool) -> Pick? {
   for strip, slices in reverse strips {
-    if slices.find_last_where(it => is_under(it, point)) is some(slice) {
+    if slices.find_last_where(it => it.is_tucked == is_tucked and is_under(it, point))
+        is some(slice) {
       return Pick { strip, slice }
     }
   }

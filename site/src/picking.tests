@@ -1,22 +1,19 @@
 import random
-import ./eye { is_inside }
-import ./poster { strip_along }
+import ./eye { top_at }
 import ./strokes { scribbled_poster, through }
 import ./tape { Rib, lay }
 
 test "a press picks the paper that an eye sees on top" (seed: u64) {
   poster = scribbled_poster(seed)
-  strips = poster.strokes.map(stroke => strip_along(stroke, poster.tape_width))
+  strips = poster.strips().map(strip => strip.slices(poster.tape_width))
   var rng = random.new(seed)
   for stroke in poster.strokes {
     point =
       stroke[rng.below(stroke.size)].vector() + Vector { x: rng.normal(), y: rng.normal() } * 20.0
-    seen = strips.find_last_where(slices => slices.any(slice => is_inside(point, slice)))
-    pick = topmost(strips, point)
-    expect pick?.strip == seen
-    if pick is some(it) {
-      expect it.slice == strips[it.strip].find_last_where(slice => is_inside(point, slice))
-    }
+    picked =
+      topmost(strips, point).map(it => { strips[..it.strip].sum(slices => slices.size) + it.slice })
+
+    expect picked == top_at(point, strips.flatten())
   }
 }
 

@@ -26,6 +26,11 @@ pub data Point { x: Coordinate, y: Coordinate }
 pub Point is Json
 pub type Stroke = List<Point>
 
+// The tape of one stroke.
+pub data Strip { path: Stroke, is_tucked: Bool = false }
+
+pub fn untucked(strokes: [Stroke]) -> List<Strip> { strokes.map(path => Strip { path }) }
+
 pub fn Point.vector(self) -> Vector { Vector { x: F64(@x), y: F64(@y) } }
 
 pub fn moves_on(stroke: [Point], point: Point) -> Bool {
@@ -37,9 +42,12 @@ pub const narrowest_tape = 30
 pub const widest_tape = 96
 pub type TapeWidth = Int where narrowest_tape <= it <= widest_tape
 
+// `tucked` has the places in `strokes` of the tucked strips. It's a field of its own so that older
+// posters still open, and an older page can still open these.
 pub data Poster {
   text: Text = "",
   strokes: List<Stroke> = [],
+  tucked: Set<Int> = Set(),
   tape_width: TapeWidth = 60,
   theme: Theme = :tomato,
   shape: Shape = :wide,
@@ -48,6 +56,10 @@ pub data Poster {
 }
 
 pub Poster is Json { has_upright_tickets as "has_upright_words" }
+
+pub fn Poster.strips(self) -> List<Strip> {
+  List.filled_by(@strokes.size, i => Strip { path: @strokes[i], is_tucked: @tucked.has(i) })
+}
 
 pub fn Poster.sheet(self) -> Bounds {
   Bounds { left: 0, top: 0, right: @shape.width, bottom: @shape.height }
@@ -79,8 +91,12 @@ pub fn Poster.reshaped(self, shape: Shape) -> Poster {
   Poster { ..self, shape, strokes }
 }
 
-pub fn tape_along(strokes: [Stroke], width: TapeWidth) -> List<Slice> {
-  strokes.flat_map(stroke => strip_along(stroke, width))
+pub fn tape_along(strips: [Strip], width: TapeWidth) -> List<Slice> {
+  strips.flat_map(strip => strip.slices(width))
+}
+
+pub fn Strip.slices(self, width: TapeWidth) -> List<Slice> {
+  strip_along(@path, width).map(slice => Slice { ..slice, is_tucked: @is_tucked })
 }
 
 pub fn strip_along(stroke: [Point], width: TapeWidth) -> List<Slice> {

@@ -1,4 +1,4 @@
-import ./eye { corners_in, is_filled, is_inside }
+import ./eye { corners_in, is_filled, top_at }
 import ./lettering { Glyph }
 import ./poster { Poster, tape_along }
 import ./strokes { scribbled_poster }
@@ -8,7 +8,7 @@ import ./words { letters_of }
 const orders = "two eggs on rye\nI\nתה חם מאוד\n寿司 x2\nא\nhot תה\npie\n".repeat(5)
 
 fn printout_of(poster: Poster, is_upright: Bool) -> Printout {
-  tape = tape_along(poster.strokes, poster.tape_width)
+  tape = tape_along(poster.strips(), poster.tape_width)
   print(split(letters_of(orders)), tape, poster.sheet(), is_upright)
 }
 
@@ -16,14 +16,14 @@ fn printout_of(poster: Poster, is_upright: Bool) -> Printout {
 test "a ticket's tag and small print are on its own paper, face up and in plain view" (seed: u64) {
   set_time_limit(120s)
   poster = scribbled_poster(seed)
-  tape = tape_along(poster.strokes, poster.tape_width)
+  tape = tape_along(poster.strips(), poster.tape_width)
   tickets = printout_of(poster, each(false, true)).tickets
   for i, ticket in tickets {
     end = tickets.get(i + 1)?.start else tape.size
     letters = ticket.heading_glyphs(tape) + [ticket.label(tape)]
     shapes = corners_in(ticket.tag(tape)) + corners_in(ticket.barcode(tape))
     for mark in shapes + letters.map(it => it.middle) {
-      top = tape.find_last_where(slice => is_inside(mark, slice)) else -1
+      top = top_at(mark, tape) else -1
       expect ticket.start <= top < end and tape[top].side == :face
       expect 0.0 < mark.x < F64(poster.shape.width) and 0.0 < mark.y < F64(poster.shape.height)
     }
@@ -34,7 +34,7 @@ test "a ticket's tag and small print are on its own paper, face up and in plain 
 test "all that a ticket prints is within its inked area" (seed: u64) {
   set_time_limit(120s)
   poster = scribbled_poster(seed)
-  tape = tape_along(poster.strokes, poster.tape_width)
+  tape = tape_along(poster.strips(), poster.tape_width)
   for ticket in printout_of(poster, each(false, true)).tickets {
     area = ticket.inked_area(tape, true)
     letters = ticket.words.flat_map(it => glyphs(it, tape)) + ticket.heading_glyphs(tape)
@@ -58,7 +58,7 @@ fn is_nearly_straight(stretch: [Slice]) -> Bool {
 test "just the unbroken, upside-down tickets turn, and straight ones come upright" (seed: u64) {
   set_time_limit(120s)
   poster = scribbled_poster(seed)
-  tape = tape_along(poster.strokes, poster.tape_width)
+  tape = tape_along(poster.strips(), poster.tape_width)
   readable = room.find(tape, poster.sheet())
   upright = printout_of(poster, true).tickets
   for i, plain in printout_of(poster, false).tickets {
@@ -79,8 +79,8 @@ test "a new stroke leaves turned tickets alone, up to the first one that it touc
   set_time_limit(120s)
   poster = scribbled_poster(seed)
   earlier = Poster { ..poster, strokes: poster.strokes[..poster.strokes.size - 1] }
-  readable = room.find(tape_along(poster.strokes, poster.tape_width), poster.sheet())
-  was_readable = room.find(tape_along(earlier.strokes, poster.tape_width), poster.sheet())
+  readable = room.find(tape_along(poster.strips(), poster.tape_width), poster.sheet())
+  was_readable = room.find(tape_along(earlier.strips(), poster.tape_width), poster.sheet())
   (before, after) = (printout_of(earlier, true).tickets, printout_of(poster, true).tickets)
 
   // The last ticket may grow onto the new tape.

@@ -1,5 +1,5 @@
 // Feeds the poster's tape out again from the start. This changes only how much of it is shown.
-import ./poster { Stroke }
+import ./poster { Strip }
 import ./selection
 import ./studio
 
@@ -7,7 +7,7 @@ const milliseconds = 3500.0
 
 var share_shown = 1.0
 
-pub live strokes = first_part(studio.poster.strokes, @share_shown)
+pub live strips = first_part(studio.poster.strips(), @share_shown)
 
 pub action play() {
   restart if running
@@ -31,13 +31,13 @@ pub fn finish() {
   @share_shown = 1.0
 }
 
-fn first_part(whole: [Stroke], share: F64) -> List<Stroke> {
-  var points_left = (F64(whole.sum(stroke => stroke.size)) * share).to_int_clamped()
-  var part = List<Stroke>()
-  for stroke in whole {
+fn first_part(whole: [Strip], share: F64) -> List<Strip> {
+  var points_left = (F64(whole.sum(strip => strip.path.size)) * share).to_int_clamped()
+  var part = List<Strip>()
+  for strip in whole {
     if points_left <= 0 { break }
-    part.push(stroke[..min(points_left, stroke.size)])
-    points_left -= stroke.size
+    part.push(Strip { ..strip, path: strip.path[..min(points_left, strip.path.size)] })
+    points_left -= strip.path.size
   }
 
   part

@@ -21,8 +21,13 @@ pub fn band(slice: Slice, share: F64) -> Quad {
   Quad([slice.from.at(share), slice.to.at(share), slice.to.at(-share), slice.from.at(-share)])
 }
 
-// A slice can be read if it lies flat, face up and on the sheet, and no later paper lies over its
-// ink. The very next slice only touches it.
+// Tucked paper is under all that isn't. Otherwise later paper is on top, but the very next slice
+// only touches this one.
+spec fn could_cover(tape: [Slice], other: Int, at: Int) -> Bool {
+  if tape[other].is_tucked == tape[at].is_tucked { other >= at + 2 } else { tape[at].is_tucked }
+}
+
+// A slice can be read if it lies flat, face up and on the sheet, and no paper lies over its ink.
 pub spec fn is_readable(tape: [Slice], at: Int, sheet: Bounds) -> Bool {
   slice = tape[at]
   ink = band(slice, ink_share)
@@ -30,7 +35,9 @@ pub spec fn is_readable(tape: [Slice], at: Int, sheet: Bounds) -> Bool {
     and slice.start == :flat
     and slice.end == :flat
     and sheet.holds(ink.bounds)
-    and every later in at + 2..tape.size { not ink.overlaps(band(tape[later], 1.0)) }
+    and every other in 0..tape.size {
+      not (could_cover(tape, other, at) and ink.overlaps(band(tape[other], 1.0)))
+    }
 }
 
 pub fn find(tape: [Slice], sheet: Bounds) -> List<Bool> {
@@ -43,7 +50,7 @@ pub fn find(tape: [Slice], sheet: Bounds) -> List<Bool> {
     ink = band(tape[at], ink_share)
     tape[at] is Slice { side: :face, start: :flat, end: :flat, .. }
       and sheet.holds(ink.bounds)
-      and is_uncovered(ink, paper, bundles, at + 2)
+      and is_uncovered(ink, at, tape, paper, bundles)
   })
 }
 
@@ -64,13 +71,18 @@ fn bundled(paper: [Quad]) -> List<Bounds> {
   bundles
 }
 
-fn is_uncovered(ink: Quad, paper: [Quad], bundles: [Bounds], from: Int) -> Bool {
-  proved require from >= 0 and are_bundles_of(bundles, paper)
-  claim result == every later in from..paper.size { not ink.overlaps(paper[later]) }
+fn is_uncovered(ink: Quad, own: Int, tape: [Slice], paper: [Quad], bundles: [Bounds]) -> Bool {
+  proved require 0 <= own < tape.size and paper.size == tape.size and are_bundles_of(bundles, paper)
+  claim result == every other in 0..paper.size {
+    not (could_cover(tape, other, own) and ink.overlaps(paper[other]))
+  }
 
-  var at = from
+  is_tucked = tape[own].is_tucked
+  var at = if is_tucked { 0 } else { own + 2 }
   while at < paper.size {
-    invariant every passed in from..min(at, paper.size) { not ink.overlaps(paper[passed]) }
+    invariant every passed in 0..min(at, paper.size) {
+      not (could_cover(tape, passed, own) and ink.overlaps(paper[passed]))
+    }
 
     if not ink.bounds.meets(bundles[at / bundle_size]) {
       // Each slice's box is inside its bundle's, so none of them meets the ink's either.
@@ -79,7 +91,8 @@ fn is_uncovered(ink: Quad, paper: [Quad], bundles: [Bounds], from: Int) -> Bool 
       }
 
       at = (at / bundle_size + 1) * bundle_size
-    } else if ink.overlaps(paper[at]) {
+    } else if (not tape[at].is_tucked or (is_tucked and at >= own + 2))
+        and ink.overlaps(paper[at]) {
       return false
     } else {
       at += 1

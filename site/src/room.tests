@@ -1,11 +1,13 @@
-import ./strokes { arc, through }
+import ./poster { Poster, tape_along }
+import ./strokes { arc, stroke_through, through }
 import ./tape
 
 const sheet = Bounds { left: 0, top: 0, right: 1000, bottom: 800 }
 
 // The stretches of the line y = 100 that have room, each as its first and last x.
-fn stretches(strokes: [List<(Int, Int)>]) -> List<(Int, Int)> {
-  slices = strokes.flat_map(corners => tape.lay(through(corners), 60.0))
+fn stretches(strokes: [List<(Int, Int)>], tucked: [Int] = []) -> List<(Int, Int)> {
+  poster = Poster { strokes: strokes.map(it => stroke_through(it)), tucked: Set.of(tucked) }
+  slices = tape_along(poster.strips(), 60)
   room = find(slices, sheet)
   var found = List<(Int, Int)>()
   for at, slice in slices {
@@ -28,6 +30,25 @@ test "tape that crosses on top takes room away, and tape underneath doesn't" {
   down: List<(Int, Int)> = [(300, 10), (300, 300)]
   expect stretches([across, down]) == [(109, 269), (334, 589)]
   expect stretches([down, across]) == [(109, 589)]
+}
+
+test "tucked tape is under any that isn't, and otherwise the later is on top" {
+  across: List<(Int, Int)> = [(100, 100), (601, 100)]
+  down: List<(Int, Int)> = [(300, 10), (300, 300)]
+  expect stretches([across, down], tucked: [1]) == [(109, 589)]
+  expect stretches([down, across], tucked: [0]) == [(109, 589)]
+  expect stretches([down, across], tucked: [0, 1]) == [(109, 589)]
+  expect stretches([down, across], tucked: [1]) == [(109, 269), (334, 589)]
+  expect stretches([across, down], tucked: [0]) == [(109, 269), (334, 589)]
+  expect stretches([across, down], tucked: [0, 1]) == [(109, 269), (334, 589)]
+}
+
+test "a tucked strip's own folds and loops cover what they did" {
+  stroke: List<(Int, Int)> = each(
+    [(100, 100), (600, 100), (399, 100)],
+    [(100, 100), (600, 100), (600, 300), (300, 300), (300, 10)],
+  )
+  expect stretches([stroke], tucked: [0]) == stretches([stroke])
 }
 
 // The ink reaches 25.2 to either side of the middle, and the other tape reaches 30.

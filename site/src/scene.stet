@@ -2,7 +2,7 @@
 // dragged.
 import ./paper
 import ./pen
-import ./poster { Stroke, tape_along }
+import ./poster { Strip, tape_along, untucked }
 import ./printout { print }
 import ./replay
 import ./selection
@@ -12,18 +12,20 @@ import ./words { letters_of, split }
 pub live width = F64(studio.poster.tape_width)
 
 // While a strip is dragged, its new path stands in for the one in the poster.
-live dragged: List<Stroke> = if selection.drag?.path is some(path) { [path] } else { [] }
+live dragged: List<Strip> =
+  if selection.drag?.path is some(path) { [Strip { path, is_tucked: studio.is_selected_tucked }] } else { [] }
 live held = if @dragged.is_empty() { none } else { selection.strip }
-live below: List<Stroke> = replay.strokes[..(@held else replay.strokes.size)]
-live above: List<Stroke> = if @held is some(held) { replay.strokes[held + 1..] } else { [] }
-pub live strokes = @below + @dragged + @above
+live below: List<Strip> = replay.strips[..(@held else replay.strips.size)]
+live above: List<Strip> = if @held is some(held) { replay.strips[held + 1..] } else { [] }
+pub live strokes = (@below + @dragged + @above).map(strip => strip.path)
 
 // These are apart so that, while someone draws or drags, only that one stroke is laid again.
 live tape_below = tape_along(@below, studio.poster.tape_width)
 live tape_above = tape_along(@above, studio.poster.tape_width)
 
-pub live tape =
-  @tape_below + tape_along(@dragged + [pen.stroke], studio.poster.tape_width) + @tape_above
+pub live tape = @tape_below
+  + tape_along(@dragged + untucked([pen.stroke]), studio.poster.tape_width)
+  + @tape_above
 
 live words = split(letters_of(studio.poster.text))
 pub live printout = print(@words, @tape, studio.poster.sheet(), studio.poster.has_upright_tickets)

@@ -21,13 +21,14 @@ pub fn is_near(point: Vector, x: Int, y: Int) -> Bool {
   (point - Vector { x: F64(x), y: F64(y) }).length() < 0.5
 }
 
-// Two to four strokes, on a sheet of any shape and with tape of any width.
+// Two to four strokes, on a sheet of any shape and with tape of any width. Some may be tucked.
 pub fn scribbled_poster(seed: u64) -> Poster {
   var rng = random.new(seed)
   shape = Shape.all[rng.below(Shape.all.size)]
   tape_width = narrowest_tape + rng.below(widest_tape - narrowest_tape + 1)
   strokes = List.filled_by(2 + rng.below(3), _ => wandering(edit rng, shape))
-  Poster { strokes, tape_width, shape }
+  tucked = Set.of(List.filled_by(strokes.size, i => i).filter(_ => rng.chance(0.3)))
+  Poster { strokes, tucked, tape_width, shape }
 }
 
 // A stroke that goes straight, bends, loops and turns sharply, and may leave the sheet.

@@ -17,6 +17,9 @@ var opening = opening_poster()
 live saved = storage.slot("poster", @opening, on.outside_change: forget_history())
 pub live poster = @saved.value
 
+// Whether there's a selected strip, and it's tucked.
+pub live is_selected_tucked = selection.strip is some(place) and @poster.tucked.has(place)
+
 pub var history = History<Poster>.new(max_steps: 200)
 var burst: Burst? = none
 var has_just_added_text = false

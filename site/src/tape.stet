@@ -26,7 +26,8 @@ pub type Side = face | back | curl(Int)
 // How a slice meets the one beside it.
 pub type Joint = flat | crease | tear
 
-// `span` is how far along its stroke the slice starts and ends.
+// `span` is how far along its stroke the slice starts and ends. A tucked slice lies under every one
+// that isn't tucked, even an earlier one.
 pub data Slice {
   from: Rib,
   to: Rib,
@@ -34,6 +35,7 @@ pub data Slice {
   start: Joint = :flat,
   end: Joint = :flat,
   span: (F64, F64) = (0.0, 0.0),
+  is_tucked: Bool = false,
 }
 
 pub fn slice_length(width: F64) -> F64 { width / F64(route.steps_per_width) }

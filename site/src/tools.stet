@@ -6,7 +6,6 @@ import ./geometry { Vector }
 import ./path { Path }
 import ./pen
 import ./picking
-import ./poster { strip_along }
 import ./replay
 import ./selection { Drag }
 import ./studio
@@ -52,7 +51,7 @@ pub fn press(event: PointerEvent) {
   if event.button != 0 or (selection.drag?.pointer else event.id) != event.id { return }
 
   replay.finish()
-  strips = studio.poster.strokes.map(stroke => strip_along(stroke, studio.poster.tape_width))
+  strips = studio.poster.strips().map(strip => strip.slices(studio.poster.tape_width))
   from = position_of(event)
   pick = picking.topmost(strips, from) else return select(none)
   select(pick.strip)

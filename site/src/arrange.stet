@@ -1,27 +1,31 @@
 // The rules for changing one strip among the others.
 import ./path { Path }
-import ./poster { Point, Poster, Shape, Stroke, bleed }
+import ./poster { Point, Poster, Shape, Strip, Stroke, bleed }
 
-// Puts any number of pieces in a strip's place. Every change to a strip's path goes through this.
-pub fn replaced(strokes: [Stroke], place: Int, pieces: [Stroke]) -> List<Stroke> {
-  require 0 <= place < strokes.size
-  claim result.size == strokes.size - 1 + pieces.size
-  claim every i, piece in pieces { result[place + i] == piece }
+// Puts any number of pieces in a strip's place, tucked if it was. Every change to a strip's path
+// goes through this.
+pub fn replaced(strips: [Strip], place: Int, pieces: [Stroke]) -> List<Strip> {
+  require 0 <= place < strips.size
+  claim result.size == strips.size - 1 + pieces.size
+  claim every i, piece in pieces {
+    result[place + i].path == piece and result[place + i].is_tucked == strips[place].is_tucked
+  }
 
-  // No other strip's path changes, and nor does their order.
-  claim every i in 0..place { result[i] == strokes[i] }
-  claim every i in place + 1..strokes.size { result[i - 1 + pieces.size] == strokes[i] }
+  // No other strip changes, and nor does their order.
+  claim every i in 0..place { result[i] == strips[i] }
+  claim every i in place + 1..strips.size { result[i - 1 + pieces.size] == strips[i] }
 
-  strokes[..place] + pieces + strokes[place + 1..]
+  is_tucked = strips[place].is_tucked
+  strips[..place] + pieces.map(path => Strip { path, is_tucked }) + strips[place + 1..]
 }
 
-pub fn swapped(strokes: [Stroke], place: Int, other: Int) -> List<Stroke> {
-  require 0 <= place < strokes.size and 0 <= other < strokes.size
-  claim result.size == strokes.size
-  claim result[place] == strokes[other] and result[other] == strokes[place]
-  claim every i, stroke in strokes { i == place or i == other or result[i] == stroke }
+pub fn swapped(strips: [Strip], place: Int, other: Int) -> List<Strip> {
+  require 0 <= place < strips.size and 0 <= other < strips.size
+  claim result.size == strips.size
+  claim result[place] == strips[other] and result[other] == strips[place]
+  claim every i, strip in strips { i == place or i == other or result[i] == strip }
 
-  var order: List<Stroke> = strokes
+  var order: List<Strip> = strips
   order.swap(place, other)
   order
 }

@@ -49,6 +49,20 @@ test "a cut at the middle of any slice tears the path right there" (seed: u64) {
   }
 }
 
+test "each strip keeps its own tuck as others come and go around it" {
+  path = stroke_through([(100, 200), (700, 300)])
+  poster = Poster { strokes: [path, path, path], tucked: Set.of([1]) }
+  strips = poster.strips()
+  changes = [
+    replaced(strips, 0, []),
+    replaced(strips, 1, []),
+    replaced(strips, 0, [path, path]),
+    replaced(strips, 1, [path, path]),
+    swapped(strips, 1, 2),
+  ]
+  expect changes.map(it => poster.with_strips(it).tucked.keys()) == [[0], [], [2], [1, 2], [2]]
+}
+
 fn rearranged(poster: Poster, edit rng: random.Rng) -> Poster {
   place = rng.below(poster.strokes.size)
   stroke = poster.strokes[place]
@@ -61,8 +75,8 @@ fn rearranged(poster: Poster, edit rng: random.Rng) -> Poster {
     else => [stroke.reversed()]
   }
 
-  strokes = replaced(poster.strokes, place, pieces)
-  Poster { ..poster, strokes: swapped(strokes, place, rng.below(strokes.size)) }
+  strips = replaced(poster.strips(), place, pieces)
+  poster.with_strips(swapped(strips, place, rng.below(strips.size)))
 }
 
 test "however the strips are arranged, each letter is in plain view or queued, in order" (

@@ -61,6 +61,19 @@ pub fn Poster.strips(self) -> List<Strip> {
   List.filled_by(@strokes.size, i => Strip { path: @strokes[i], is_tucked: @tucked.has(i) })
 }
 
+// Strips are added, removed and reordered through this, so that each keeps its own tuck.
+pub fn Poster.with_strips(self, strips: [Strip]) -> Poster {
+  claim result.strips() == strips
+  claim identical(result, Poster { ..self, strokes: result.strokes, tucked: result.tucked })
+
+  var tucked = Set<Int>()
+  for place, strip in strips {
+    if strip.is_tucked { tucked.add(place) }
+  }
+
+  Poster { ..self, strokes: strips.map(strip => strip.path), tucked }
+}
+
 pub fn Poster.sheet(self) -> Bounds {
   Bounds { left: 0, top: 0, right: @shape.width, bottom: @shape.height }
 }
@@ -85,6 +98,8 @@ pub fn Shape.point_near(self, position: Vector) -> Point {
 
 // The drawing stretches with the sheet, so that none of it falls off.
 pub fn Poster.reshaped(self, shape: Shape) -> Poster {
+  claim result.strokes.size == @strokes.size and identical(result.tucked, @tucked)
+
   size = Vector { x: F64(@shape.width), y: F64(@shape.height) }
   strokes =
     @strokes.map(stroke => stroke.map(point => shape.point_stretched_from(size, point.vector())))

@@ -12,8 +12,12 @@ import ./words { letters_of, split }
 pub live width = F64(studio.poster.tape_width)
 
 // While a strip is dragged, its new path stands in for the one in the poster.
-live dragged: List<Strip> =
-  if selection.drag?.path is some(path) { [Strip { path, is_tucked: studio.is_selected_tucked }] } else { [] }
+live dragged: List<Strip> = if selection.drag?.path is some(path) {
+  [Strip { path, is_tucked: studio.is_selected_tucked }]
+} else {
+  []
+}
+
 live held = if @dragged.is_empty() { none } else { selection.strip }
 live below: List<Strip> = replay.strips[..(@held else replay.strips.size)]
 live above: List<Strip> = if @held is some(held) { replay.strips[held + 1..] } else { [] }

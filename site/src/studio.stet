@@ -5,7 +5,7 @@ import extra/undo { History }
 import ./arrange
 import ./edits { edit_between }
 import ./patterns { Pattern }
-import ./poster { Poster, Shape, Stroke, TapeWidth }
+import ./poster { Poster, Shape, Strip, Stroke, TapeWidth, untucked }
 import ./samples { Sample }
 import ./selection
 import ./themes { Theme }
@@ -42,16 +42,16 @@ pub fn type_text(text: Str) {
 
 pub fn use_sample(sample: Sample) { change_to(Poster { ..@poster, text: sample.text }) }
 
-pub fn add_stroke(stroke: Stroke) { set_strokes(@poster.strokes + [stroke]) }
+pub fn add_stroke(stroke: Stroke) { set_strips(@poster.strips() + untucked([stroke])) }
 
 pub fn clear_tape() {
   selection.clear()
-  set_strokes([])
+  set_strips([])
 }
 
 pub fn use_pattern(pattern: Pattern) {
   selection.clear()
-  set_strokes(pattern.strokes(@poster.shape, seed: u64(Random.below(1_000_000))))
+  set_strips(untucked(pattern.strokes(@poster.shape, seed: u64(Random.below(1_000_000)))))
 }
 
 pub fn reverse_strip() {
@@ -62,8 +62,8 @@ pub fn reverse_strip() {
 pub fn nudge_strip(dx: Int, dy: Int) {
   place = selection.strip else return
   path = arrange.moved(@poster.strokes[place], @poster.shape, dx, dy)
-  strokes = arrange.replaced(@poster.strokes, place, [path])
-  change_to(Poster { ..@poster, strokes }, part_of: :nudging)
+  strips = arrange.replaced(@poster.strips(), place, [path])
+  change_to(@poster.with_strips(strips), part_of: :nudging)
 }
 
 pub fn remove_strip() {
@@ -75,15 +75,15 @@ pub fn remove_strip() {
 // Swaps the selected strip with the one that's `step` later, and keeps it selected.
 pub fn reorder_strip(step: Int) {
   place = selection.strip else return
-  set_strokes(arrange.swapped(@poster.strokes, place, place + step))
+  set_strips(arrange.swapped(@poster.strips(), place, place + step))
   selection.set(place + step)
 }
 
 pub fn replace_strip(place: Int, pieces: [Stroke]) {
-  set_strokes(arrange.replaced(@poster.strokes, place, pieces))
+  set_strips(arrange.replaced(@poster.strips(), place, pieces))
 }
 
-fn set_strokes(take strokes: List<Stroke>) { change_to(Poster { ..@poster, strokes }) }
+fn set_strips(strips: [Strip]) { change_to(@poster.with_strips(strips)) }
 
 pub fn set_theme(theme: Theme) { change_to(Poster { ..@poster, theme }) }
 pub fn set_shape(shape: Shape) { change_to(@poster.reshaped(shape)) }
@@ -102,7 +102,7 @@ fn change_to(changed: Poster, part_of: Burst? = none) {
   if changed == @poster { return }
 
   // A drag is worked out from the tape as it was when it was pressed.
-  if changed.strokes != @poster.strokes or changed.tape_width != @poster.tape_width {
+  if changed.strips() != @poster.strips() or changed.tape_width != @poster.tape_width {
     selection.drop_drag()
   }
 

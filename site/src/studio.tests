@@ -1,6 +1,8 @@
 import random
 import test_tabs { css }
-import ./gestures { draw, first_letter, open_still, open_with, printed, start_drawing }
+import ./gestures {
+  draw, first_letter, open_still, open_with, printed, saved_poster, start_drawing,
+}
 
 with test_tabs
 
@@ -115,6 +117,13 @@ test "a poster that was saved with Upright words on opens with Upright tickets o
   tab.reload()
   expect tab.is_checked("Upright tickets")
   expect first_letter(tab, 1) == "translate(433.5 100.0) rotate(0.0)"
+}
+
+test "a saved tuck that names no strip isn't passed on to a new one" {
+  tab = open_still()
+  tab.store(:local, "poster", `{"text": "soup", "tucked": [0, -1]}`)
+  draw(tab, first_strip)
+  expect printed(tab) == "soup" and saved_poster(tab).tucked.is_empty()
 }
 
 test "strokes that are drawn in two tabs at once are both kept" {

@@ -182,7 +182,7 @@ h1, h2, p { margin: 0 }
   gap: 0.4rem;
 }
 
-.tools button { padding-inline: 0.55rem }
+.tools button { padding-inline: 0.45rem }
 
 .strip-chooser, .strip-buttons {
   display: flex;
@@ -190,6 +190,8 @@ h1, h2, p { margin: 0 }
 }
 
 .strip-chooser button { color: inherit }
+
+.strip-buttons [aria-pressed="true"] { background: var(--highlighter); color: var(--ink) }
 
 #selected {
   min-width: 5.5rem;
@@ -339,4 +341,6 @@ h1, h2, p { margin: 0 }
   .style-controls { order: 2 }
   .tools .segmented, .strip-buttons { width: 100% }
   .tools .segmented button, .strip-buttons button { flex: 1; padding-inline: 0.2rem }
+  .strip-buttons { flex-wrap: wrap; gap: 0.2rem }
+  .strip-buttons button { flex-basis: 30% }
 }

@@ -1,6 +1,7 @@
 import test_tabs { css, open_tab, wait }
 import ./gestures { draw, open_still, printed, queued }
 import ./samples { Sample }
+import ./strokes { stroke_through }
 
 with test_tabs
 
@@ -21,4 +22,12 @@ test "touching the poster ends a replay, and loses no tape" {
   expect queued(tab) != ""
   draw(tab, [(600, 20)])
   expect printed(tab) == lunch
+}
+
+test "a tucked strip is fed out in its turn, under the one before it" {
+  across = stroke_through([(100, 200), (150, 200), (200, 200)])
+  down = stroke_through([(150, 150), (150, 250), (150, 350)])
+  whole = [Strip { path: across }, Strip { path: down, is_tucked: true }]
+  expect first_part(whole, 0.5) == [whole[0]]
+  expect first_part(whole, 0.9) == [whole[0], Strip { path: down[..2], is_tucked: true }]
 }

@@ -44,6 +44,11 @@ test "whatever is done to the strips, Undo and Redo give back each poster exactl
       if tab.is_enabled(button) { tab.click(button) }
     }
 
+    if step % 4 == 0 and tab.is_enabled("Tuck under") {
+      if posters.last() != saved_poster(tab) { posters.push(saved_poster(tab)) }
+      tab.click("Tuck under")
+    }
+
     if posters.last() != saved_poster(tab) { posters.push(saved_poster(tab)) }
   }
 

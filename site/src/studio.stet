@@ -66,6 +66,11 @@ pub fn nudge_strip(dx: Int, dy: Int) {
   change_to(@poster.with_strips(strips), part_of: :nudging)
 }
 
+pub fn switch_tuck() {
+  place = selection.strip else return
+  change_to(arrange.tuck_switched(@poster, place))
+}
+
 pub fn remove_strip() {
   place = selection.strip else return
   selection.clear()

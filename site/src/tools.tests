@@ -103,6 +103,8 @@ test "the tools fit a phone" {
   tab.click("Next strip")
   expect not tab.overflows_horizontally(css("html"))
   expect tab.bounding_box(css("#aids")) == tab.bounding_box(css("#poster"))
+  expect tab.bounding_boxes(css(".strip-buttons button")).all(it => 0.0 < it.x < 320.0 - it.width)
+  expect not tab.overflows_horizontally(css(".strip-buttons"))
 }
 
 test "words make way for a strip in mid-drag, and Escape puts all back" {
@@ -175,7 +177,10 @@ test "Undo during a drag only drops that drag, by its key or its button" {
 test "whatever else is done to the tape in mid-drag drops the drag" {
   set_time_limit(120s)
   tab = open_two_strips()
-  for button in ["Bend", "Draw", "Next strip", "Reverse", "Later", "Square", "Replay", "Remove"] {
+  buttons = [
+    "Bend", "Draw", "Next strip", "Reverse", "Later", "Tuck under", "Square", "Replay", "Remove",
+  ]
+  for button in buttons {
     tab.click("Move")
     start_drawing(tab, [(400, 200), (400, 300)])
     tab.press_in(button, "enter")

@@ -79,6 +79,14 @@ view StripButtons() {
     >
       <Icon name={icons.arrow_up_to_line}/>"Later"
     </button>
+    <button
+      class="ghost"
+      aria-pressed={studio.is_selected_tucked}
+      disabled={@is_idle}
+      on.click={studio.switch_tuck()}
+    >
+      <Icon name={icons.send_to_back}/>"Tuck under"
+    </button>
     <button class="ghost" disabled={@is_idle} on.click={studio.remove_strip()}>
       <Icon name={icons.trash_2}/>"Remove"
     </button>

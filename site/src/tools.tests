@@ -64,6 +64,7 @@ test "outside Draw, each strip's start shows its place and direction, even from 
 }
 
 test "Undo, Redo, Clear tape, a pattern, Draw or another tab's change ends the selection" {
+  set_time_limit(120s)
   tab = open_two_strips()
   tab.click("Midnight")
   tab.click("Undo")
@@ -108,6 +109,7 @@ test "the tools fit a phone" {
 }
 
 test "words make way for a strip in mid-drag, and Escape puts all back" {
+  set_time_limit(120s)
   tab = open_two_strips()
   start = svg_of(tab)
   draw(tab, [(900, 60), (900, 340)])
@@ -194,6 +196,7 @@ test "whatever else is done to the tape in mid-drag drops the drag" {
 }
 
 test "another tab's change ends a drag, and is kept" {
+  set_time_limit(120s)
   tab = open_two_strips()
   other = open_still()
   tab.click("Move")

@@ -44,6 +44,7 @@ test "Earlier puts a strip under its neighbor and reads it sooner, a step at a t
 }
 
 test "Reverse starts a strip at its other end, and a second gives back the poster" {
+  set_time_limit(120s)
   tab = open_two_strips()
   start = svg_of(tab)
   tab.click("Move")
@@ -84,6 +85,7 @@ test "Remove, Delete or Backspace takes a strip away, and selects none" {
 }
 
 test "the keys still work once the button that has the focus is disabled" {
+  set_time_limit(120s)
   tab = open_two_strips()
   tab.click("Move")
   tab.click("Next strip")

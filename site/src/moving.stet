@@ -1,4 +1,4 @@
-// Proves how words move when more tape is laid. Nothing here runs.
+// Proves how words move when more tape is laid, or some is tucked. Nothing here runs.
 import ./layout { Printed, compose, need_of }
 import ./poster { Strip, TapeWidth, tape_along }
 import ./quad { Bounds }
@@ -32,6 +32,17 @@ pub proof fn more_tape_only_takes_room(tape: [Slice], longer: [Slice], sheet: Bo
   require continues(longer, tape)
   claim every at in 0..tape.size {
     if is_readable(longer, at, sheet) { is_readable(tape, at, sheet) }
+  }
+}
+
+// Tucking never costs a strip that stays on top any of its room.
+pub proof fn tucking_covers_no_other_strip(before: [Slice], after: [Slice], sheet: Bounds) {
+  require after.size == before.size and every at, slice in before {
+    identical(after[at], slice) or identical(after[at], Slice { ..slice, is_tucked: true })
+  }
+
+  claim every at, slice in after {
+    if not slice.is_tucked and is_readable(before, at, sheet) { is_readable(after, at, sheet) }
   }
 }
 

@@ -93,6 +93,7 @@ fn is_uncovered(ink: Quad, own: Int, tape: [Slice], paper: [Quad], bundles: [Bou
       at = (at / bundle_size + 1) * bundle_size
     } else if (not tape[at].is_tucked or (is_tucked and at >= own + 2))
         and ink.overlaps(paper[at]) {
+      prove could_cover(tape, at, own)
       return false
     } else {
       at += 1

@@ -1,3 +1,5 @@
+import codec
+import sha256 { sha256 }
 import test_tabs { TestFile, css }
 import ./gestures { download, draw, open_still, open_with }
 import ./samples { Sample }
@@ -44,4 +46,16 @@ test "a character that an SVG file can't hold is spacing, and doesn't spoil a do
   draw(tab, [(100, 100), (450, 100)])
   expect letters_in(download(tab, "SVG, for printing or editing")) == "abcd"
   expect download(tab, "PNG, for sharing").name == "order-ticket.png"
+}
+
+// The digest is of the file that the page made of this poster before there was tucking.
+test "a poster that was saved with no tucks downloads byte for byte as it did" {
+  tab = open_still()
+  across = `[{"x": 100, "y": 200}, {"x": 700, "y": 200}]`
+  folded = `[{"x": 300, "y": 60}, {"x": 300, "y": 500}, {"x": 900, "y": 500}]`
+  text = `"one large pizza with extra olives and tea"`
+  tab.store(:local, "poster", "\{\"text\": {text}, \"strokes\": [{across}, {folded}]}")
+  tab.reload()
+  expect codec.hex(sha256(download(tab, "SVG, for printing or editing").body))
+    == "484dd87e3e6b6633a947c37f779f49265183bba5d8bd8a1b6d987ffe529fd109"
 }

@@ -58,6 +58,10 @@ pub data Poster {
 pub Poster is Json { has_upright_tickets as "has_upright_words" }
 
 pub fn Poster.strips(self) -> List<Strip> {
+  // Other claims rely on this function, so what it gives is written out again here.
+  claim result.map(strip => strip.path) == @strokes
+  claim every place, strip in result { strip.is_tucked == @tucked.has(place) }
+
   List.filled_by(@strokes.size, i => Strip { path: @strokes[i], is_tucked: @tucked.has(i) })
 }
 

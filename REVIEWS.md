@@ -36,3 +36,51 @@ All of it was on the output of `stet build`, in headless Chromium on Linux. That
 - **Two more proved rules, against models of my own:** 241 presses on woven strips, and Fit words on five patterns.
 - **Odd text:** emoji, accents, markup, control characters, Hebrew, Arabic and a Japanese input method. A paste of 99,000 words took 2 s.
 - **Saved work:** a second tab clearing the tape in mid-drag, full storage, and getting back words that a sample replaced.
+
+## 2027-01-08, second review, of 0fe0431
+
+I looked where the review above didn't, and found two more bugs. Its bug in the queue is still open.
+
+### The bugs
+
+**1. Ctrl+Z in the text field garbles the words, once something else has replaced them.**
+
+- **Input:** on the opening poster, select all the words and paste `3 pies` over them. Press Poem, click in the text field, and press Ctrl+Z.
+- **Right answer:** `3 pies` comes back, or at worst nothing changes. An undo should never give a text that the maker never had.
+- **What it did:** it put the whole lunch order on the end of the poem, with no break, so the tape prints `warm.Two eggs,`. That text is saved. Pressing Ctrl+Z again in the field doesn't bring back `3 pies`.
+
+The Undo button and another tab set it off too:
+
+| Start with the words `2 teas`, and then | After Ctrl+Z in the field |
+|-|-|
+| Select all, press Backspace, and press the Undo button. | `2 teas2 teas` |
+| Paste `3 pies` over them, and in a second tab paste `4 soups` over that. Go back to the first tab. | `4 soups2 teas` |
+
+The Undo button takes the damage back, until a reload. But a long text gains its extra lines at the end, where they're easy to miss.
+
+**2. In a Hebrew line, `≤` is printed so that it means the opposite.**
+
+- **Input:** press Clear tape, paste `מחיר ≤ 50` ("price at most 50"), and draw from (1150, 100) to (50, 100).
+- **Right answer:** the sign is mirrored, with its point toward the word, as it is in the text field.
+- **What it did:** its point is toward the 50, on screen and in the PNG, so the ticket says "price at least 50".
+
+### For the owner to decide
+
+1. **A number on a line of its own stands on its head in a Hebrew list.** Draw the lines `תה חם` and `600` from right to left. The Hebrew and both tags are upright, and the number reads `009`. Upright tickets mends it, if that ticket is unbroken.
+2. **A Vietnamese tone mark can land on the next letter.** With DejaVu Sans Mono, the acute of `tiếng` is printed over the `n`. Other fonts may do better.
+3. **A saved poster that can't be read is replaced with no message.** I cut the stored text short by hand, and got the opening poster. The old text is kept in the browser's storage, but the page doesn't offer it.
+4. **Each key press on the width slider is a step of Undo,** even when the key is held. Three sweeps from end to end use 198 of the 200 steps.
+5. **A very long Hebrew paragraph is slow.** With no line break, 5,000 words took 3.5 s to paste. At 20,000, the paste and the next key took about a minute each. The same number of words in 200 paragraphs took 1 s.
+6. **In a high-contrast theme, the color buttons are blank,** all but the chosen one.
+
+### What I tried
+
+All of it was on the output of `stet build`, in headless Chromium on Linux. Bug 1 involves the browser's own undo, so it may differ in others.
+
+- **Downloads of 40 random posters,** with every shape, and with tucks. The PNG matched the SVG, and matched the screen but for a few pixels. The SVG was well formed, had the printed words, and was the same when saved in mid-Replay.
+- **Upright tickets on those posters,** where 115 of 264 tickets turned. Each of those had been mostly upside down, and the switch never changed the words or the queue. No two letters of a word were crowded or out of order.
+- **Keys:** Ctrl+Z from the buttons, switches and slider, and with Russian, Hebrew and Greek layouts. Delete and the arrows in an open menu, and the focus after a button disables itself.
+- **Going Back to the page** after another tab had changed the poster, with and without the browser's page cache. Nothing was lost.
+- **17 sizes of window,** from 342 by 170 to 2,560 by 1,300. Every control could be reached, and the aids lined up with the sheet.
+- **150 random presses and drags** in Move, Bend and Cut, on tiny, closed and doubled-back strips. Nothing panicked, and no word was lost.
+- **Odd and large text:** half an emoji, stacked accents, Arabic numbers, 40,000 lines and a word of 300,000 letters.

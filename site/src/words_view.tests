@@ -1,6 +1,7 @@
 import json
+import random
 import test_tabs { BrowserTab, css }
-import ./gestures { open_still, printed, queued, saved_poster }
+import ./gestures { open_still, open_two_strips, printed, queued, saved_poster, selected }
 import ./poster { Poster }
 import ./samples { Sample }
 
@@ -53,4 +54,87 @@ test "in the field, Ctrl+Z adds nothing to words that Undo or another tab put th
   tab.press_in("Your words", "ctrl+z")
   expect_words(tab, "4 soups")
   expect_words(other, "4 soups")
+}
+
+type Step = paste | type_on | erase | sample | other_tab | unheard_tab | undo | redo
+
+// The ways to ask for Undo and Redo.
+type Way = buttons | keys | browser_commands
+
+// With Alt these keys aren't the page's, but a test still sends the browser's command with them.
+const browser_undo = "ctrl+alt+z"
+const browser_redo = "ctrl+alt+shift+z"
+
+fn take_step(tab: BrowserTab, step: Step, number: Int, way: Way) {
+  match step {
+    :paste => paste_over(tab, "{number} pies")
+    :type_on | :erase => {
+      tab.press_in("Your words", "ctrl+end")
+      tab.press(if step == :erase { "backspace" } else { "s" })
+    }
+    :sample => tab.click(Sample.all[number % Sample.all.size].label)
+    :other_tab | :unheard_tab => {
+      poster = json.encode(Poster { text: "{number} soups" })
+      tab.store(:local, "poster", poster, is_heard: step == :other_tab)
+    }
+    :undo if way == :keys => tab.press_in("Your words", "ctrl+z")
+    :redo if way == :keys => tab.press_in("Your words", "ctrl+shift+z")
+    :undo if way == :browser_commands => tab.press_in("Your words", browser_undo)
+    :redo if way == :browser_commands => tab.press_in("Your words", browser_redo)
+    :undo => if tab.is_enabled("Undo") { tab.click("Undo") }
+    :redo => if tab.is_enabled("Redo") { tab.click("Redo") }
+  }
+}
+
+// The words after each step. Undo and Redo may only give those that were had since another tab last
+// wrote, since any older ones would wipe out its work.
+fn words_after(steps: [Step], way: Way) -> List<Text> {
+  tab = open_still()
+  take_step(tab, :other_tab, 0, way)
+  var had: List<Text> = [saved_poster(tab).text], since = 0
+  for i, step in steps {
+    take_step(tab, step, i + 1, way)
+    text = saved_poster(tab).text
+    if step is :other_tab | :unheard_tab { since = had.size }
+    if step is :undo | :redo { expect had[since..].has(text) }
+    if step != :unheard_tab { expect tab.value("Your words") == text }
+    had.push(text)
+  }
+
+  tab.close()
+  had
+}
+
+test "Undo and Redo only give words that were had, and the keys give the same as the buttons" {
+  set_time_limit(120s)
+  var rng = random.new(u64(each(0..4)))
+  choices: List<Step> = [
+    :paste, :type_on, :erase, :sample, :other_tab, :undo, :undo, :undo, :redo, :redo,
+  ]
+  steps = List.filled_by(24, _ => choices[rng.below(choices.size)])
+  expect words_after(steps, :keys) == words_after(steps, :buttons)
+  _ = words_after(steps, :browser_commands)
+}
+
+// A tab that's frozen hears of a change late, or never.
+test "Undo and Redo keep another tab's work, even before this tab has heard of it" {
+  set_time_limit(120s)
+  steps: List<Step> = [:paste, :sample, :undo, :unheard_tab, each(Step.undo, Step.redo)]
+  expect words_after(steps, each(Way.buttons, Way.keys)).last() == "4 soups"
+}
+
+test "in the field, the browser's own Undo does what the button does" {
+  expect words_after([:paste, :sample, :undo, :undo], :browser_commands)[3..]
+    == ["1 pies", "0 soups"]
+}
+
+test "in the field, the other keys still edit, and one with nothing to undo or redo does nothing" {
+  tab = open_two_strips()
+  tab.click("Move")
+  tab.click("Next strip")
+  for key in ["ctrl+z", "ctrl+shift+z", "ctrl+a", "z", "y", "left", "delete"] {
+    tab.press_in("Your words", key)
+  }
+
+  expect tab.value("Your words") == "z" and selected(tab) == 1
 }

@@ -1,4 +1,4 @@
-// The keyboard's shortcuts.
+// The keyboard's shortcuts, and the browser's own commands for Undo and Redo.
 import browser
 import widgets/shortcuts { Command, Listener }
 import ./pen
@@ -51,9 +51,37 @@ pub fn press(event: KeyEvent) {
   var available = copy commands
   if is_for_strip { available.extend(strip_commands) }
   if is_for_strip and tools.tool == :move { available.extend(move_commands) }
-  shortcut = @listener.press(event, available) else return
+
+  // The listener would leave Undo and Redo to a text field. But the field's own history knows
+  // nothing of the words that the page puts there, and would mix older ones into them.
+  shortcut = @listener.press(KeyEvent { ..event, in_text_field: false }, available) else return
+  run(shortcut, event.in_text_field)
+}
+
+// The browser's menus reach that history too.
+pub fn take_over_command(event: TextEvent) {
+  shortcut = command_of(event) else return
+  event.prevent_default()
+  run(shortcut, event.in_text_field)
+}
+
+// A script's command can't be stopped, so the field has to ignore the text that it leaves.
+pub fn is_command(event: TextEvent) -> Bool { command_of(event) is not none }
+
+fn command_of(event: TextEvent) -> Shortcut? {
+  match event.input_type {
+    "historyUndo" => :undo
+    "historyRedo" => :redo
+    else => none
+  }
+}
+
+fn run(shortcut: Shortcut, is_in_field: Bool) {
   match shortcut {
     :undo if not pen.stroke.is_empty() => pen.abandon()
+    // In the field, nothing happens while the button is disabled.
+    :undo if is_in_field and not studio.can_undo => {}
+    :redo if is_in_field and not studio.history.can_redo() => {}
     :undo => studio.undo()
     :redo => studio.redo()
     :remove => studio.remove_strip()

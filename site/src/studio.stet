@@ -21,6 +21,7 @@ pub live poster = @saved.value
 pub live is_selected_tucked = selection.strip is some(place) and @poster.tucked.has(place)
 
 pub var history = History<Poster>.new(max_steps: 200)
+pub live can_undo = @history.can_undo() or selection.drag is not none
 var burst: Burst? = none
 var has_just_added_text = false
 
@@ -122,6 +123,7 @@ pub fn undo() {
   if selection.drag is not none { return selection.drop_drag() }
 
   selection.clear()
+  @saved.read_again()
   var earlier = copy @poster
   if @history.undo(edit earlier) { @saved.set(earlier) }
   end_burst()
@@ -129,12 +131,14 @@ pub fn undo() {
 
 pub fn redo() {
   selection.clear()
+  @saved.read_again()
   var later = copy @poster
   if @history.redo(edit later) { @saved.set(later) }
   end_burst()
 }
 
-// Once another tab has changed the poster, Undo here would erase that tab's work.
+// Once another tab has changed the poster, Undo here would erase that tab's work. A tab may hear of
+// that late, so Undo and Redo first read the poster again.
 fn forget_history() {
   selection.clear()
   @history.clear()

@@ -150,3 +150,14 @@ test "a saved poster that makes no sense is replaced by the opening one" {
   tab.reload()
   expect tab.value("Your words") == Sample.lunch.text
 }
+
+test "Undo and Redo still go a step at a time when the browser's storage is full" {
+  tab = open_with("two eggs")
+  tab.set_storage_full(true)
+  draw(tab, first_strip)
+  draw(tab, second_strip)
+  tab.click("Undo")
+  expect printed(tab) == "two"
+  tab.click("Redo")
+  expect printed(tab) == "two eggs"
+}

@@ -4,7 +4,6 @@ import widgets/menus { Menu, MenuItem }
 import ./download
 import ./patterns { Pattern }
 import ./replay
-import ./selection
 import ./studio
 
 fn draw(pattern: Pattern) {
@@ -28,7 +27,7 @@ pub view Toolbar() {
     </button>
     <button
       class="ghost"
-      disabled={not studio.history.can_undo() and selection.drag is none}
+      disabled={not studio.can_undo}
       on.click={studio.undo()}
     >
       <Icon name={icons.undo_2}/>"Undo"

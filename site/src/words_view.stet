@@ -1,5 +1,6 @@
 // The field for the maker's words, and the queue of those that aren't printed yet.
 import icons { Icon }
+import ./keys
 import ./samples { Sample }
 import ./scene
 import ./studio
@@ -23,7 +24,8 @@ pub view WordsField() {
       spellcheck="false"
       placeholder="Paste a poem, a rant or the lunch order. Each line becomes a ticket."
       value={studio.poster.text}
-      on.input={studio.type_text(value)}
+      on.beforeinput={keys.take_over_command(event)}
+      on.input={if not keys.is_command(event) { studio.type_text(value) }}
       on.blur={studio.end_burst()}
     ></textarea>
   </section>

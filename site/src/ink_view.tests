@@ -120,3 +120,40 @@ test "no emoji is drawn wider than the columns that it's given" {
 
   expect too_wide == ""
 }
+
+const long_leftward: List<(Int, Int)> = [(1150, 100), (50, 100)]
+
+fn open_drawn(text: Str, stroke: [(Int, Int)]) -> BrowserTab {
+  tab = open_with(text)
+  draw(tab, stroke)
+  tab
+}
+
+fn upside_down(tab: BrowserTab, selector: Str) -> Text {
+  tab.texts(css("{selector} text:not([transform$='rotate(0.0)'])")).join("")
+}
+
+test "a quantity in a Hebrew line is upright with it, and reads from left to right" {
+  text = "פיצה x6\nפיצה 600g B6"
+  tab = open_drawn(text, long_leftward)
+  expect upside_down(tab, ".word") == ""
+  expect left_to_right(tab, ".stub text, .word").reversed()
+    == ["01", "פיצה", "x6", "02", "פיצה", "600g", "B6"]
+  expect left_to_right(tab, ".word:not(:nth-of-type(1), :nth-of-type(3)) text").join("")
+    == "B6600gx6"
+  tab.click("Upright tickets")
+  expect_same_with_switch_off(tab)
+
+  tab.click("Clear tape")
+  draw(tab, long_leftward.reversed())
+  expect upside_down(tab, ".word") == text.words().list().join("")
+  tab.click("Upright tickets")
+  expect is_all_upright(tab)
+}
+
+test "a number on a line of its own faces the way of the line above, or else of the one below" {
+  tab = open_drawn("600\nתה חם\n600\nCheck\n600", long_leftward)
+  expect upside_down(tab, ".word:nth-of-type(-n + 4)") == ""
+  expect upside_down(tab, ".word") == "Check600"
+  expect left_to_right(tab, ".word:is(:nth-of-type(1), :nth-of-type(4)) text").join("") == "600600"
+}

@@ -82,6 +82,50 @@ test "a word that has no letters faces the same way as most of its own line" (
   }
 }
 
+// The words of a mixed order. Each but the Hebrew looks just as it's typed when it's upright.
+table Kind | choices: List<Text> {
+  hebrew   | [bet, het + mem, bet + het + mem]
+  english  | ["a", "to", "tea"]
+  quantity | ["6", "x6", "600g", "B6", "9x9", "6-up", "3.5l", "$6ea", "\u{666}kg", "6шт"]
+  sign     | ["?", "🥧"]
+}
+
+data Entry { kind: Kind, choice: u8 }
+
+fn Entry.text(self) -> Text { @kind.choices[@choice % @kind.choices.size] }
+
+fn letters_of_kind(line: [Entry], kind: Kind) -> Int {
+  line.filter(it => it.kind == kind).sum(it => it.text().char_count())
+}
+
+// This is the rule as README.md gives it.
+fn is_hebrew_line(lines: [List<Entry>], at: Int) -> Bool {
+  nearest_first = lines[..at + 1].reversed() + lines[at + 1..]
+  line = nearest_first.first_where(it => it.any(entry => entry.kind is :hebrew | :english))
+    else return false
+  letters_of_kind(line, :hebrew) > letters_of_kind(line, :english)
+}
+
+test "in any list, a quantity faces the way of its line, and reads as it was typed" (
+  rows: [(Entry, Entry?, Entry?); 6],
+) {
+  lines = rows.map(((first, second, third)) => [some(first), second, third].filter_map(it => it))
+  text = lines.map(line => line.map(it => it.text()).join(" ")).join("\n")
+  var expected = List<Text>()
+  for at, line in lines {
+    for entry in line {
+      letters = letters_of(entry.text())
+      expected.push(match entry.kind {
+        :hebrew => letters.reversed().join("")
+        :quantity | :sign if is_hebrew_line(lines, at) => entry.text()
+        else => letters.reversed().map(letter => "↓{letter}").join("")
+      })
+    }
+  }
+
+  expect seen(text) == expected.reversed().join(" ")
+}
+
 test "Dhivehi is read from right to left too" {
   expect seen("\u{790}\u{7a6}\u{787}\u{7a8} 6") == "6 \u{787}\u{7a8}\u{790}\u{7a6}"
 }

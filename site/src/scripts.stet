@@ -28,9 +28,10 @@ fn is_in_leftward_block(c: Char) -> Bool {
     | 0x1e800..=0x1efff
 }
 
-// Returns none for a word that has no letter to go by, such as a number.
+// Returns none for a word that has no direction of its own, such as an emoji, "600" or "x6".
 pub fn is_right_to_left(letters: [Text]) -> Bool? {
   if letters.any(letter => reading_of(letter) == :leftward) { return true }
+  if letters.any(letter => reading_of(letter) == :digit) { return none }
   if letters.any(letter => reading_of(letter) == :rightward) { false } else { none }
 }
 

@@ -162,9 +162,15 @@ fn with_directions(words: [Word]) -> List<Word> {
 
   claim result.flat_map(word => word.letters) == words.flat_map(word => word.letters)
 
-  var directed = List<Word>(), is_leftward_line = false
+  // A line of only such words goes the way of the one above. Those at the top go by the first below
+  // that has a direction.
+  first = words.find_where(word => scripts.is_right_to_left(word.letters) is not none) else 0
+  var directed = List<Word>(), is_leftward_line = is_first_line_leftward(words[first..]) else false
   for i, word in words {
-    if word.after == :new_ticket { is_leftward_line = is_first_line_leftward(words[i..]) }
+    if word.after == :new_ticket {
+      is_leftward_line = is_first_line_leftward(words[i..]) else is_leftward_line
+    }
+
     is_right_to_left = scripts.is_right_to_left(word.letters) else is_leftward_line
     directed.push(Word { ..word, is_right_to_left })
   }
@@ -172,16 +178,17 @@ fn with_directions(words: [Word]) -> List<Word> {
   directed
 }
 
-// A line goes the way that most of its letters do.
-fn is_first_line_leftward(words: [Word]) -> Bool {
-  var lead = 0
+// A line goes the way that most of its letters do. Only words that have a direction count, and
+// without one of those this returns none.
+fn is_first_line_leftward(words: [Word]) -> Bool? {
+  var lead: Int? = none
   for i, word in words {
     if i > 0 and word.after == :new_ticket { break }
     is_right_to_left = scripts.is_right_to_left(word.letters) else continue
-    lead += if is_right_to_left { word.letters.size } else { -word.letters.size }
+    lead = (lead else 0) + if is_right_to_left { word.letters.size } else { -word.letters.size }
   }
 
-  lead > 0
+  lead.map(it => it > 0)
 }
 
 // Writes words out again, with a line for each ticket.

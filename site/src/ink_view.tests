@@ -1,6 +1,8 @@
 import test_tabs { BrowserTab, css }
 import unicode
-import ./gestures { download, draw, first_letter, open_still, open_with, queued }
+import ./gestures {
+  download, draw, first_letter, open_still, open_with, queued, saved_poster, svg_of,
+}
 import ./words { columns_of }
 
 with test_tabs
@@ -156,4 +158,19 @@ test "a number on a line of its own faces the way of the line above, or else of 
   expect upside_down(tab, ".word:nth-of-type(-n + 4)") == ""
   expect upside_down(tab, ".word") == "Check600"
   expect left_to_right(tab, ".word:is(:nth-of-type(1), :nth-of-type(4)) text").join("") == "600600"
+}
+
+// Each letter is drawn by itself, so the browser mirrors none, and "≥" has its point on the right.
+test "in a Hebrew line, the point of ≤ is toward the word, and that of ≥ toward the number" {
+  text = "מחיר ≤ 50\nמחיר ≥ 9"
+  tab = open_drawn(text, long_leftward)
+  expect left_to_right(tab, ".word") == ["9", "≤", "מחיר", "50", "≥", "מחיר"]
+  expect upside_down(tab, ".word") == ""
+  expect svg_of(tab).chars.list().filter(c => c is '≤' | '≥') == ['≥', '≤']
+  expect tab.value("Your words") == text and saved_poster(tab).text == text
+}
+
+test "in an English line, a sign is printed as it's typed" {
+  tab = open_drawn("price ≤ 50", long_leftward.reversed())
+  expect left_to_right(tab, ".word") == ["price", "≤", "50"] and is_all_upright(tab)
 }

@@ -126,6 +126,52 @@ test "in any list, a quantity faces the way of its line, and reads as it was typ
   expect seen(text) == expected.reversed().join(" ")
 }
 
+// Unicode marks 554 characters as mirrored, and BidiMirroring.txt pairs up 428 of those.
+test "each character that Unicode pairs is printed as its mirror image, and no other is changed" {
+  mirrorable = (unicode.property_ranges("Bidi_Mirrored") else panic("Unicode lists them")).chunks(2)
+  var images = Map<Text, Text>()
+  for code in 0..0x20000 {
+    c = Char.of(code) else continue
+    image = shaped(["{c}"], 0)
+    if image == "{c}" { continue }
+    images["{c}"] = image
+    expect mirrorable.any(range => range[0] <= code <= range[1])
+    if unicode.category(c).label == "Ps" {
+      expect image.chars.all(it => unicode.category(it).label == "Pe")
+    }
+  }
+
+  expect images.size == 428 and images.all((letter, image) => images.get(image) == letter)
+}
+
+// The last three have no pair.
+test "a sign says the same in a Hebrew line, by itself, in a word or with a mark on it" {
+  (typed, image) = each(
+    ("<", ">"),
+    ("≤", "≥"),
+    ("≧", "≦"),
+    ("⩽", "⩾"),
+    ("≪", "≫"),
+    ("≮", "≯"),
+    ("∈", "∋"),
+    ("⊇", "⊆"),
+    ("＜", "＞"),
+    ("⟨", "⟩"),
+    ("【", "】"),
+    ("<\u{338}", ">\u{338}"),
+    ("≤\u{fe0e}", "≥\u{fe0e}"),
+    ("√", "√"),
+    ("→", "→"),
+    ("∑", "∑"),
+  )
+  expect seen("{bet} {typed} 50") == "50 {image} {bet}"
+  expect seen("{bet}{typed}{mem}") == "{mem}{image}{bet}"
+
+  // It's either read from the left as typed, or mirrored and read from the right.
+  expect seen("{bet} x{typed}5")
+    == if image == typed { "x{typed}5 {bet}" } else { "5{image}x {bet}" }
+}
+
 test "Dhivehi is read from right to left too" {
   expect seen("\u{790}\u{7a6}\u{787}\u{7a8} 6") == "6 \u{787}\u{7a8}\u{790}\u{7a6}"
 }

@@ -1,5 +1,6 @@
 // Letters are set one at a time, so the browser can't do these things for a whole word.
 import unicode
+import ./mirrors { mirrored }
 
 const joiner = "\u{200d}"
 const non_joiner = "\u{200c}"
@@ -63,7 +64,8 @@ fn is_inserted(letters: [Text], at: Int) -> Bool {
 
 fn reads_rightward(letter: Str) -> Bool { reading_of(letter) is :rightward | :digit }
 
-// A bracket always goes the way of its word, so that a pair is never half in an insert.
+// Whatever is mirrored goes the way of its word. In an insert, "≤" would say the opposite, and a
+// pair of brackets could be half in it.
 fn is_filling(letter: Str) -> Bool {
   reading_of(letter) == :neutral and mirrored(letter) == letter
 }
@@ -73,25 +75,8 @@ fn is_sign(letter: Str) -> Bool {
     or letter.chars.any(c => unicode.category(c) == :currency_symbol)
 }
 
-// In right-to-left writing, an opening bracket has the shape of a closing one.
-table mirrored(letter: Str) -> Str {
-  "("  => ")"
-  ")"  => "("
-  "["  => "]"
-  "]"  => "["
-  "\{" => "}"
-  "}"  => "\{"
-  "<"  => ">"
-  ">"  => "<"
-  "«"  => "»"
-  "»"  => "«"
-  "‹"  => "›"
-  "›"  => "‹"
-  else => letter
-}
-
-// Whether `shown` is this letter, with at most an invisible joiner on either side, or a bracket's
-// mirror image.
+// Whether `shown` is this letter, with at most an invisible joiner on either side, or its mirror
+// image.
 pub spec fn is_form_of(shown: Str, letter: Str) -> Bool {
   shown == letter
     or shown == joiner + letter

@@ -1,7 +1,9 @@
 import json
 import random
 import test_tabs { BrowserTab, css }
-import ./gestures { open_still, open_two_strips, printed, queued, saved_poster, selected }
+import ./gestures {
+  draw, open_still, open_two_strips, open_with, printed, queued, saved_poster, selected,
+}
 import ./poster { Poster }
 import ./samples { Sample }
 
@@ -137,4 +139,28 @@ test "in the field, the other keys still edit, and one with nothing to undo or r
   }
 
   expect tab.value("Your words") == "z" and selected(tab) == 1
+}
+
+// The queue's text that runs one way, which is "ltr" or "rtl".
+fn queued_running(tab: BrowserTab, way: Str) -> Text {
+  tab.texts(css("#queue:not(:has([dir])):dir({way}), #queue [dir]:dir({way})")).join(" ")
+}
+
+fn is_mark_on_the_right(tab: BrowserTab) -> Bool {
+  (mark, queue) = (tab.bounding_box(css("#queue mark")), tab.bounding_box(css("#queue")))
+  mark.x + mark.width > queue.x + queue.width - 1.0
+}
+
+test "English lines in the queue run from left to right, even after a Hebrew one" {
+  tab = open_with("תה חם\n2 eggs, 3 teas\nCheck, please.")
+  expect queued_running(tab, "ltr") == "2 eggs, 3 teas Check, please."
+  expect queued_running(tab, "rtl") == "תה חם" and is_mark_on_the_right(tab)
+}
+
+test "a partly printed line keeps the direction of the whole line" {
+  tab = open_with("אני רוצה Cola בבקשה\nCheck, please.")
+  draw(tab, [(360, 200), (100, 200)])
+  expect tab.texts(css("#queue mark")) == ["Cola"] and is_mark_on_the_right(tab)
+  expect queued_running(tab, "rtl") == "Cola בבקשה"
+  expect queued_running(tab, "ltr") == "Check, please."
 }

@@ -6,6 +6,7 @@ import ./gestures {
 }
 import ./poster { Poster }
 import ./samples { Sample }
+import ./words
 
 with test_tabs
 
@@ -163,4 +164,55 @@ test "a partly printed line keeps the direction of the whole line" {
   expect tab.texts(css("#queue mark")) == ["Cola"] and is_mark_on_the_right(tab)
   expect queued_running(tab, "rtl") == "Cola בבקשה"
   expect queued_running(tab, "ltr") == "Check, please."
+}
+
+// Each has the way that it runs in the text field, which isn't always its way on the tape. The
+// field skips what's in an isolate, and shows both sides of U+2028 as one line.
+const mixed_lines: List<(Text, Text)> = [
+  ("Check, please.", "ltr"),
+  ("2 תה Cola Pizza", "rtl"),
+  ("Cola תה חם מאוד", "ltr"),
+  ("x6 פיצה", "ltr"),
+  ("600 + 5", "ltr"),
+  ("\u{200f}Cola x6", "rtl"),
+  ("\u{2067}תה\u{2069} to go", "ltr"),
+  ("תה\u{2028}\u{2028}to go", "rtl"),
+  (" \u{200f}", "rtl"),
+  ("", "ltr"),
+]
+
+test "whatever the lines are, and however much is printed, each runs its own way in the queue" {
+  set_time_limit(120s)
+  var rng = random.new(u64(each(0..3)))
+  var lines = mixed_lines + mixed_lines
+  rng.shuffle(edit lines)
+  tab = open_with(lines.map(((text, _)) => text).join("\n"))
+  ways = lines.flat_map(((text, way)) => {
+    words.split(words.letters_of(text)).map(word => (word.text(), way))
+  })
+
+  for row in 1..9 {
+    waiting = ways[tab.count(css(".word"))..]
+    for way in ["ltr", "rtl"] {
+      expect queued_running(tab, way) == waiting.filter(it => it.1 == way).map(it => it.0).join(" ")
+    }
+
+    expect is_mark_on_the_right(tab) == (waiting[0].1 == "rtl")
+    draw(tab, [(100, row * 100), (250 + rng.below(250), row * 100)])
+  }
+}
+
+// The browser says which way the field runs. Some signs have a direction, and some letters don't.
+test "whatever a line starts with, it runs the same way in the queue as in the field" {
+  set_time_limit(120s)
+  tab = open_with("")
+  starts = "6 ( € 🥧 🇮🇱 Ⅷ ⓐ 寿 \u{967} \u{2b9} \u{301} \u{5f4} \u{61f} \u{60c} \u{666} \u{7c6}"
+    + " \u{200e} \u{200f} \u{61c} \u{202b}"
+  for start in starts.words() {
+    for rest in ["tea", "תה"] {
+      paste_over(tab, "{start} {rest}")
+      way = if tab.count(css("#words:dir(rtl)")) == 1 { "rtl" } else { "ltr" }
+      expect queued_running(tab, way).ends_with(rest)
+    }
+  }
 }

@@ -153,6 +153,8 @@ h1, h2, p { margin: 0 }
   white-space: pre-wrap;
 }
 
+#queue > span { display: block }
+
 #queue mark {
   background: var(--canary);
   color: inherit;

@@ -24,7 +24,7 @@ fn reading_of(letter: Str) -> Reading {
 }
 
 // Unicode keeps these ranges for scripts that are read from right to left.
-fn is_in_leftward_block(c: Char) -> Bool {
+pub fn is_in_leftward_block(c: Char) -> Bool {
   Int(c) is 0x590..=0x8ff | 0xfb1d..=0xfdff | 0xfe70..=0xfeff | 0x10800..=0x10fff
     | 0x1e800..=0x1efff
 }

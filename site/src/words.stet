@@ -54,11 +54,18 @@ fn may_be_picture(c: Char) -> Bool {
 pub fn letters_of(text: Str) -> List<Text> {
   var letters = List<Text>()
   for letter in unicode.graphemes(text) {
-    if not letter.chars.all(c => is_invisible(c)) { letters.push(letter) }
+    if is_visible(letter) { letters.push(letter) }
   }
 
   letters
 }
+
+// Whether a line makes a ticket.
+pub fn has_word(line: Str) -> Bool {
+  unicode.graphemes(line).any(letter => is_visible(letter) and not is_spacing(letter))
+}
+
+fn is_visible(letter: Str) -> Bool { not letter.chars.all(c => is_invisible(c)) }
 
 // These are the soft hyphen, the direction marks and the like. A zero-width space is spacing.
 fn is_invisible(c: Char) -> Bool {

@@ -1,6 +1,7 @@
 // The field for the maker's words, and the queue of those that aren't printed yet.
 import icons { Icon }
 import ./keys
+import ./queue { Passage, directions_in_field, passages }
 import ./samples { Sample }
 import ./scene
 import ./studio
@@ -32,7 +33,10 @@ pub view WordsField() {
 }
 
 pub view Queue() {
+  live text = studio.poster.text
   live queue = scene.printout.queue
+  live directions = directions_in_field(@text)
+  live shown = passages(@queue, @directions)
   live printed = scene.printed.size
   live total = @printed + @queue.size
 
@@ -44,9 +48,18 @@ pub view Queue() {
     <div class="slip">
       if @queue.first() is some(next) {
         <p class="advice">{advice_for(next)}</p>
-        <p id="queue" dir="auto" tabindex="0">
-          <mark>{next.text()}</mark>
-          {words.join_after_first(@queue)}
+        <p id="queue" dir={dir_of(@shown[0])} tabindex="0">
+          for i, passage in @shown key @shown.size - i {
+            <span dir={dir_of(passage)}>
+              if i == 0 {
+                <mark>{next.text()}</mark>
+                {words.join_after_first(passage.words)}
+              } else {
+                {words.join(passage.words)}
+              }
+              if i + 1 < @shown.size { "\n" }
+            </span>
+          }
         </p>
       } else if @total == 0 {
         <p class="advice">"There's nothing to print. Type or paste some words."</p>
@@ -55,6 +68,10 @@ pub view Queue() {
       }
     </div>
   </section>
+}
+
+fn dir_of(passage: Passage) -> Literal {
+  if passage.is_right_to_left { "rtl" } else { "ltr" }
 }
 
 fn advice_for(next: Word) -> Str {

@@ -144,7 +144,7 @@ test "in the field, the other keys still edit, and one with nothing to undo or r
 
 // The queue's text that runs one way, which is "ltr" or "rtl".
 fn queued_running(tab: BrowserTab, way: Str) -> Text {
-  tab.texts(css("#queue:not(:has([dir])):dir({way}), #queue [dir]:dir({way})")).join(" ")
+  tab.texts(css("#queue > :dir({way})")).join(" ")
 }
 
 fn is_mark_on_the_right(tab: BrowserTab) -> Bool {
@@ -197,7 +197,9 @@ test "whatever the lines are, and however much is printed, each runs its own way
       expect queued_running(tab, way) == waiting.filter(it => it.1 == way).map(it => it.0).join(" ")
     }
 
-    expect is_mark_on_the_right(tab) == (waiting[0].1 == "rtl")
+    // In a Hebrew line, "to go" is at the right edge, but its marked first word isn't.
+    (mark, queue) = (tab.bounding_box(css("#queue mark")), tab.bounding_box(css("#queue")))
+    expect (mark.x > queue.x + queue.width / 2.0) == (waiting[0].1 == "rtl")
     draw(tab, [(100, row * 100), (250 + rng.below(250), row * 100)])
   }
 }

@@ -174,3 +174,24 @@ test "in an English line, a sign is printed as it's typed" {
   tab = open_drawn("price ≤ 50", long_leftward.reversed())
   expect left_to_right(tab, ".word") == ["price", "≤", "50"] and is_all_upright(tab)
 }
+
+// Whether they come in this order, from the top of the sheet to its foot.
+fn is_stacked(tab: BrowserTab, selectors: [Str; 3]) -> Bool {
+  middles = selectors.map(it => tab.bounding_boxes(css(it)).map(box => box.y + box.height / 2.0))
+  middles[1].all(y => middles[0].all(above => above < y) and middles[2].all(below => y < below))
+}
+
+test "a Hebrew ticket's small print faces the way of its words, with the heading over them" {
+  tab = open_drawn("שלום עולם", long_leftward)
+  if each(false, true) { tab.click("Upright tickets") }
+  expect is_all_upright(tab)
+  expect left_to_right(tab, ".small-print text").join("") == "TABLE8*DINEIN*12:03"
+  expect is_stacked(tab, [".small-print text", ".word", ".small-print path"])
+}
+
+test "and so it does when they're upside down" {
+  tab = open_drawn("שלום עולם", long_leftward.reversed())
+  expect upside_down(tab, ".word") == "שלוםעולם"
+  expect upside_down(tab, ".small-print") == "TABLE8*DINEIN*12:03"
+  expect is_stacked(tab, [".small-print path", ".word", ".small-print text"])
+}

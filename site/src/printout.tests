@@ -1,4 +1,5 @@
 import ./eye { corners_in, is_filled, top_at }
+import ./geometry { Vector }
 import ./lettering { Glyph }
 import ./poster { Poster, tape_along }
 import ./strokes { scribbled_poster }
@@ -7,9 +8,9 @@ import ./words { letters_of }
 // The tickets are long and short, and read either way.
 const orders = "two eggs on rye\nI\nתה חם מאוד\n寿司 x2\nא\nhot תה\npie\n".repeat(5)
 
-fn printout_of(poster: Poster, is_upright: Bool) -> Printout {
+fn printout_of(poster: Poster, is_upright: Bool, text: Str = orders) -> Printout {
   tape = tape_along(poster.strips(), poster.tape_width)
-  print(split(letters_of(orders)), tape, poster.sheet(), is_upright)
+  print(split(letters_of(text)), tape, poster.sheet(), is_upright)
 }
 
 // Ink is painted over all of the paper, so a stray mark would show on the back or on other tape.
@@ -27,6 +28,36 @@ test "a ticket's tag and small print are on its own paper, face up and in plain 
       expect ticket.start <= top < end and tape[top].side == :face
       expect 0.0 < mark.x < F64(poster.shape.width) and 0.0 < mark.y < F64(poster.shape.height)
     }
+  }
+}
+
+// This is 1 for print whose top is toward the tape's left edge, and -1 for the right edge.
+fn edge_faced(glyph: Glyph, tape: [Slice]) -> Int {
+  facing = Vector { x: glyph.degrees.to_radians().cos(), y: glyph.degrees.to_radians().sin() }
+  at = top_at(glyph.middle + facing * 0.1, tape) else panic("a letter is off the tape")
+  if facing.along(tape[at].from.forward()) > 0.0 { 1 } else { -1 }
+}
+
+// And likewise for the edge that a mark is nearer to.
+fn edge_beside(mark: Vector, tape: [Slice]) -> Int {
+  rib = tape[top_at(mark, tape) else panic("a mark is off the tape")].from
+  if (mark - rib.left).length() < (mark - rib.right).length() { 1 } else { -1 }
+}
+
+test "small print faces as most of its ticket's letters do, with the heading on top" (seed: u64) {
+  set_time_limit(120s)
+  poster = scribbled_poster(seed)
+  tape = tape_along(poster.strips(), poster.tape_width)
+  text = "תה 600g\n600\nto תה\ngo תה חם\nתה with lemon\n{orders}"
+  for ticket in printout_of(poster, each(false, true), text: text).tickets {
+    lead = ticket.words.flat_map(it => glyphs(it, tape)).sum(it => edge_faced(it, tape))
+
+    // In a tie, it faces as English does.
+    is_toward_left = if lead == 0 { not ticket.words[0].is_turned } else { lead > 0 }
+    top = if is_toward_left { 1 } else { -1 }
+    heading = ticket.heading_glyphs(tape)
+    expect heading.all(it => edge_faced(it, tape) == top and edge_beside(it.middle, tape) == top)
+    expect corners_in(ticket.barcode(tape)).all(it => edge_beside(it, tape) == -top)
   }
 }
 

@@ -190,15 +190,15 @@ fn inked_band(slices: [Slice]) -> Text {
 // the perforation, so there it slides back past the tag.
 fn Ticket.small_print_baseline(self, slices: Int) -> Baseline {
   first = @words[0]
-  if not first.is_turned { return baseline_of(first) }
-
-  // Small print reads from left to right, so to face the way that Hebrew does, it ends at the tag.
-  near_tag = max(first.first_letter(), @start + 1 + slices)
-  if @is_mostly_right_to_left() {
-    return Baseline { origin: near_tag - slices, is_turned: false }
+  from = if first.is_turned {
+    max(first.first_letter() - slices, @start + 1)
+  } else {
+    first.first_letter()
   }
 
-  Baseline { origin: near_tag, is_turned: true }
+  // Small print reads from left to right, so to face the way that Hebrew does, it ends at the tag.
+  is_turned = first.is_turned != @is_mostly_right_to_left()
+  Baseline { origin: if is_turned { from + slices } else { from }, is_turned }
 }
 
 fn Ticket.is_mostly_right_to_left(self) -> Bool {

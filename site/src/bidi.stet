@@ -4,7 +4,8 @@ import ./scripts { is_in_leftward_block }
 
 const right_to_left_mark = '\u{200f}'
 
-// The first character that has a direction decides, leaving out any between the marks of an isolate.
+// The first character that has a direction decides, leaving out any between the marks of an
+// isolate.
 pub fn runs_right_to_left(paragraph: Str) -> Bool {
   var isolates = 0
   for c in paragraph.chars {

@@ -59,3 +59,13 @@ test "a poster that was saved with no tucks downloads byte for byte as it did" {
   expect codec.hex(sha256(download(tab, "SVG, for printing or editing").body))
     == "484dd87e3e6b6633a947c37f779f49265183bba5d8bd8a1b6d987ffe529fd109"
 }
+
+// The digest is of the file that the page made of this poster before quantities faced their lines.
+test "a poster with no right-to-left letter downloads byte for byte as it did" {
+  tab = open_with("600\npizza x6 (600g)\nprice ≤ 50\nI\n🥧\n\u{666} 寿司 B6\nx6")
+  draw(tab, [(1150, 100), (50, 100)])
+  draw(tab, [(50, 300), (1150, 300)])
+  tab.click("Upright tickets")
+  expect codec.hex(sha256(download(tab, "SVG, for printing or editing").body))
+    == "1a0bab908aa2e2e524f84ceb44c0a7493f5204de784c8a5da1061d5305994849"
+}

@@ -25,11 +25,7 @@ pub view Toolbar() {
     <button class="ghost" disabled={studio.poster.strokes.is_empty()} on.click={replay.play()}>
       <Icon name={icons.play}/>"Replay"
     </button>
-    <button
-      class="ghost"
-      disabled={not studio.can_undo}
-      on.click={studio.undo()}
-    >
+    <button class="ghost" disabled={not studio.can_undo} on.click={studio.undo()}>
       <Icon name={icons.undo_2}/>"Undo"
     </button>
     <button class="ghost" disabled={not studio.history.can_redo()} on.click={studio.redo()}>

@@ -161,6 +161,10 @@ pub fn split(letters: [Text]) -> Words {
   with_directions(words)
 }
 
+spec fn has_leftward_word(words: [Word]) -> Bool {
+  any word in words { scripts.is_right_to_left(word.letters) == true }
+}
+
 // A word that has no direction of its own goes the way of its line, or a 6 could be read as 9.
 fn with_directions(words: [Word]) -> List<Word> {
   claim result.size == words.size and every i, word in result {
@@ -169,11 +173,16 @@ fn with_directions(words: [Word]) -> List<Word> {
 
   claim result.flat_map(word => word.letters) == words.flat_map(word => word.letters)
 
+  // In a text that has nothing right-to-left, no word is turned round or mirrored.
+  claim has_leftward_word(words) or every word in result { not word.is_right_to_left }
+
   // A line of only such words goes the way of the one above. Those at the top go by the first below
   // that has a direction.
   first = words.find_where(word => scripts.is_right_to_left(word.letters) is not none) else 0
   var directed = List<Word>(), is_leftward_line = is_first_line_leftward(words[first..]) else false
   for i, word in words {
+    invariant has_leftward_word(words) or not is_leftward_line
+
     if word.after == :new_ticket {
       is_leftward_line = is_first_line_leftward(words[i..]) else is_leftward_line
     }
@@ -188,8 +197,12 @@ fn with_directions(words: [Word]) -> List<Word> {
 // A line goes the way that most of its letters do. Only words that have a direction count, and
 // without one of those this returns none.
 fn is_first_line_leftward(words: [Word]) -> Bool? {
+  claim has_leftward_word(words) or result != true
+
   var lead: Int? = none
   for i, word in words {
+    invariant has_leftward_word(words) or (lead else 0) <= 0
+
     if i > 0 and word.after == :new_ticket { break }
     is_right_to_left = scripts.is_right_to_left(word.letters) else continue
     lead = (lead else 0) + if is_right_to_left { word.letters.size } else { -word.letters.size }

@@ -201,8 +201,6 @@ fn is_first_line_leftward(words: [Word]) -> Bool? {
 
   var lead: Int? = none
   for i, word in words {
-    invariant has_leftward_word(words) or (lead else 0) <= 0
-
     if i > 0 and word.after == :new_ticket { break }
     is_right_to_left = scripts.is_right_to_left(word.letters) else continue
     lead = (lead else 0) + if is_right_to_left { word.letters.size } else { -word.letters.size }

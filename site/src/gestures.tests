@@ -4,6 +4,7 @@ import test_tabs { BrowserTab, TestFile, becomes_true, css, open_blank_tab }
 import ./eye { corners_in }
 import ./geometry { Vector }
 import ./poster { Poster }
+import ./strokes { stroke_through }
 
 // Opens the page for someone who wants less motion, so the tape is there at once.
 pub fn open_still() -> BrowserTab {
@@ -19,6 +20,19 @@ pub fn open_with(text: Str) -> BrowserTab {
   tab.click("Clear tape")
   tab.type("Your words", "")
   tab.paste("Your words", text)
+  tab
+}
+
+// The page hears this as another tab's change, unless `is_heard` is false.
+pub fn store_poster(tab: BrowserTab, poster: Poster, is_heard: Bool = true) {
+  tab.store(:local, "poster", json.encode(poster), is_heard: is_heard)
+}
+
+// Opens the page on a poster that was saved earlier, so there's nothing to undo.
+pub fn open_saved(text: Str, strokes: [List<(Int, Int)>]) -> BrowserTab {
+  tab = open_still()
+  store_poster(tab, Poster { text, strokes: strokes.map(it => stroke_through(it)) })
+  tab.reload()
   tab
 }
 
@@ -38,6 +52,9 @@ pub fn draw(tab: BrowserTab, corners: [(Int, Int)]) {
 }
 
 pub fn click_at(tab: BrowserTab, x: Int, y: Int) { draw(tab, [(x, y)]) }
+
+pub const leftward: List<(Int, Int)> = [(1150, 100), (50, 100)]
+pub const rightward: List<(Int, Int)> = [(50, 100), (1150, 100)]
 
 pub const order = "one large pizza with extra olives and two cold lemonades please"
 pub const strip_a: List<(Int, Int)> = [(100, 200), (700, 200)]

@@ -1,7 +1,7 @@
 import test_tabs { BrowserTab, css }
 import unicode
 import ./gestures {
-  download, draw, first_letter, open_still, open_with, queued, saved_poster, svg_of,
+  download, draw, first_letter, open_saved, open_still, open_with, queued, saved_poster, svg_of,
 }
 import ./words { columns_of }
 
@@ -194,4 +194,25 @@ test "and so it does when they're upside down" {
   expect upside_down(tab, ".word") == "שלוםעולם"
   expect upside_down(tab, ".small-print") == "TABLE8*DINEIN*12:03"
   expect is_stacked(tab, [".small-print path", ".word", ".small-print text"])
+}
+
+test "a line that starts with a quantity runs one way in the queue, and the other on the tape" {
+  tab = open_saved("x6 פיצה", [])
+  expect tab.texts(css("#queue > :dir(ltr)")) == ["x6 פיצה"]
+  draw(tab, long_leftward)
+  expect upside_down(tab, ".word") == "" and left_to_right(tab, ".word") == ["פיצה", "x6"]
+}
+
+test "a quantity goes by its whole line, but small print only by the words that are printed" {
+  tab = open_saved("6 tea עוגת שוקולד", [])
+  draw(tab, [(290, 100), (100, 100)])
+  expect tab.count(css(".word")) == 2 and upside_down(tab, ".word") == "tea"
+  expect queued(tab) == "עוגת שוקולד"
+  expect upside_down(tab, ".small-print") == "TABLE8*DINEIN"
+  expect is_stacked(tab, [".small-print path", ".word", ".small-print text"])
+
+  tab.click("Clear tape")
+  draw(tab, long_leftward)
+  expect tab.count(css(".word")) == 4 and upside_down(tab, ".small-print") == ""
+  expect is_stacked(tab, [".small-print text", ".word", ".small-print path"])
 }

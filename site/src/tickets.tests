@@ -1,5 +1,6 @@
 import ./eye { is_filled }
 import ./layout { compose }
+import ./poster { Poster }
 import ./quad { Bounds }
 import ./strokes { through }
 import ./tape { lay }
@@ -15,6 +16,13 @@ fn headings(text: Str, strokes: [List<(Int, Int)>]) -> List<Text> {
 test "a heading stops short of the next ticket" {
   expect headings("a\ntwo teas\npie", [[(100, 100), (900, 100)]])
     == ["", "TABLE 15 * RUSH * 12:06", "TABLE 3 * TO GO * 12:09"]
+}
+
+test "each heading has its own table and time, and the remarks go round after five tickets" {
+  tape = lay(through([(50, 100), (1150, 100)]), 60.0)
+  layout = compose(split(letters_of("noodles\n".repeat(6))), tape, Poster {}.sheet())
+  expect tickets_of(layout)[3..].map(ticket => ticket.heading())
+    == ["TABLE 10 * ON THE FLY", "TABLE 17 * ALL DAY", "TABLE 5 * DINE IN * 12:18"]
 }
 
 test "a heading stops short of paper that's covered" {

@@ -2,8 +2,8 @@ import test_tabs { BrowserTab, css }
 import ./eye { is_within, paper_in }
 import ./geometry { Vector }
 import ./gestures {
-  click_at, download, draw, first_letter, open_two_strips, open_with, queued, saved_poster,
-  selected, start_drawing, strip_a, strip_b, strokes_of, svg_of, words_where,
+  click_at, download, draw, first_letter, open_saved, open_two_strips, open_with, queued,
+  saved_poster, selected, start_drawing, strip_a, strip_b, strokes_of, svg_of, words_where,
 }
 
 with test_tabs
@@ -167,6 +167,29 @@ test "of two tucked strips, the later is on top" {
   expect tucks_of(tab) == [true, true] and svg_of(tab) == start
   click_at(tab, 600, 200)
   expect selected(tab) == 2
+}
+
+// The saved text lists the tucks in the order that they were made, until a strip is changed.
+test "where three strips cross, a press selects the untucked one, or else the later tucked one" {
+  set_time_limit(120s)
+  tab = open_saved("", [
+    [(300, 400), (900, 400)],
+    [(600, 100), (600, 700)],
+    [(400, 200), (800, 600)],
+  ])
+  tab.click("Move")
+  tuck_at(tab, 450, 250)
+  tuck_at(tab, 350, 400)
+  expect (tab.stored(:local, "poster") else "").contains(`"tucked":[2,0]`)
+  click_at(tab, 600, 400)
+  expect tab.texts(css("#selected")) == ["Strip 2 of 3"]
+  tab.click("Remove")
+  click_at(tab, 600, 400)
+  expect tab.texts(css("#selected")) == ["Strip 2 of 2"]
+  expect tab.stored(:local, "poster")
+    == `{"text":"","strokes":[[{"x":300,"y":400},{"x":900,"y":400}],`
+      + `[{"x":400,"y":200},{"x":800,"y":600}]],"tucked":[0,1],"tape_width":60,"theme":"tomato",`
+      + `"shape":"wide","has_small_print":true,"has_upright_words":false}`
 }
 
 test "a new strip isn't tucked, and a tucked one stays under it through Later and Earlier" {

@@ -1,4 +1,4 @@
-import test_tabs { BrowserTab, css, open_tab }
+import test_tabs { css }
 import ./gestures { draw, first_letter, open_still, open_with, printed, queued, start_drawing }
 import ./patterns { Pattern }
 import ./samples { Sample }

@@ -3,10 +3,11 @@ import ./bend { bent }
 import ./eye { distance_to, length_of, top_at }
 import ./geometry { Vector }
 import ./lettering { glyphs }
+import ./letters { letters_of }
 import ./poster { strip_along, tape_along }
 import ./printout { print }
 import ./strokes { scribbled_poster, stroke_through }
-import ./words { letters_of, split }
+import ./words { split }
 
 test "a moved path stops whole at each limit, and slides along it" {
   path = stroke_through([(100, 200), (700, 300)])

@@ -1,7 +1,8 @@
 // Chooses a tape width to suit the words and the drawing.
 import ./layout { compose }
+import ./letters { letters_of }
 import ./poster { Poster, TapeWidth, narrowest_tape, tape_along, widest_tape }
-import ./words { letters_of, split }
+import ./words { split }
 
 spec fn holds_every_word(poster: Poster, width: TapeWidth) -> Bool {
   words = split(letters_of(poster.text))

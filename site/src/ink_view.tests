@@ -3,7 +3,7 @@ import unicode
 import ./gestures {
   download, draw, first_letter, open_saved, open_still, open_with, queued, saved_poster, svg_of,
 }
-import ./words { columns_of }
+import ./letters { columns_of }
 
 with test_tabs
 

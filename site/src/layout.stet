@@ -1,9 +1,10 @@
 // Puts the words and the tape together, before they're made into tickets.
+import ./letters { columns_of }
 import ./quad { Bounds }
 import ./room
 import ./tape { Slice }
 import ./typeset { Need }
-import ./words { Word, columns_of }
+import ./words { Word }
 
 pub const slices_per_column = 3
 

@@ -1,7 +1,8 @@
 import ./geometry { Vector }
+import ./letters { letters_of }
 import ./strokes { through }
 import ./tape { lay }
-import ./words { letters_of, split }
+import ./words { split }
 
 const sheet = Bounds { left: 0, top: 0, right: 1000, bottom: 800 }
 const across: List<(Int, Int)> = [(100, 100), (601, 100)]

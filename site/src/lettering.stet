@@ -1,9 +1,9 @@
 // Stands each letter of a printed word on its own slices of the tape.
 import ./geometry { Vector }
 import ./layout { Printed, holds_letters, slices_per_column }
+import ./letters { columns_of }
 import ./scripts
 import ./tape { Rib, Slice }
-import ./words { columns_of }
 
 // A column is a quarter of the tape's width, and a fixed-pitch letter is 0.6 of its size wide.
 pub fn type_size(tape_width: F64) -> F64 { tape_width / 4.0 / 0.6 }

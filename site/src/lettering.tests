@@ -1,12 +1,14 @@
 // These tests look at the result as an eye would, without the overlap test that the layout uses.
 import ./eye { top_at }
+import ./letters { letters_of }
 import ./patterns { Pattern }
 import ./poster { Poster, TapeWidth, tape_along, untucked }
 import ./printout
 import ./quad { Bounds }
+import ./queue
 import ./strokes { scribbled_poster, through }
 import ./tape { lay }
-import ./words { letters_of, split }
+import ./words { split }
 
 const wide = Poster {}.sheet()
 
@@ -96,7 +98,7 @@ fn expect_in_order(tape: [Slice], is_upright: Bool, sheet: Bounds = wide) {
 
   // What's read on the tape and then in the queue is the text itself, line for line.
   is_new_line = not lines.is_empty() and shown.queue.first()?.after == words.Break.new_ticket
-  queued = (if is_new_line { "\n" } else { "" }) + words.join(shown.queue)
+  queued = (if is_new_line { "\n" } else { "" }) + queue.join(shown.queue)
   expect reading.join("\n") + queued.replace(" ", "") == text.trim().replace(" ", "")
 }
 

@@ -1,8 +1,9 @@
+import ./letters { letters_of }
 import ./poster { tape_along }
 import ./printout { print }
 import ./strokes { scribbled_poster, through }
 import ./tape { Side, lay }
-import ./words { letters_of, split }
+import ./words { split }
 
 test "each slice is painted once and casts one shadow, in order" (points: [(u8, u8)]) {
   tape = lay(through(points.map(((x, y)) => (Int(x) * 3, Int(y) * 3))), 60.0)

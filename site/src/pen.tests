@@ -1,4 +1,4 @@
-import test_tabs { css, open_tab }
+import test_tabs { css }
 import ./gestures { draw, open_with, point_at, printed, start_drawing }
 
 with test_tabs

@@ -1,9 +1,9 @@
 import ./eye { corners_in, is_filled, top_at }
 import ./geometry { Vector }
 import ./lettering { Glyph }
+import ./letters { letters_of }
 import ./poster { Poster, tape_along }
 import ./strokes { scribbled_poster }
-import ./words { letters_of }
 
 // The tickets are long and short, and read either way.
 const orders = "two eggs on rye\nI\nתה חם מאוד\n寿司 x2\nא\nhot תה\npie\n".repeat(5)

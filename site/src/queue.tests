@@ -1,4 +1,5 @@
-import ./words { letters_of, split }
+import ./letters { letters_of }
+import ./words { split }
 
 const pieces: List<Text> = [
   "a", "\u{5d1}", "6", " ", "\n", "\r", "\u{2028}", "\u{2029}", "\u{85}", "\u{200f}", "\u{200d}",
@@ -29,4 +30,8 @@ test "each queued word is shown in the direction of its own line" (
       expect passage.is_right_to_left == lines[line].0
     }
   }
+}
+
+test "joined words read as the text did, with its spacing tidied" {
+  expect join(split(letters_of(" two  teas\n\n寿司 "))) == "two teas\n寿司"
 }

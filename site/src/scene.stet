@@ -1,5 +1,6 @@
 // What's on the sheet at this moment, which includes a stroke that's still being drawn or
 // dragged.
+import ./letters { letters_of }
 import ./paper
 import ./pen
 import ./poster { Strip, tape_along, untucked }
@@ -7,7 +8,7 @@ import ./printout { print }
 import ./replay
 import ./selection
 import ./studio
-import ./words { letters_of, split }
+import ./words { split }
 
 pub live width = F64(studio.poster.tape_width)
 

@@ -1,10 +1,11 @@
 // What a reader sees of a line, on tape that runs from right to left.
 import ./lettering { glyphs }
+import ./letters { letters_of }
 import ./poster { Poster }
 import ./printout { print }
 import ./strokes { through }
 import ./tape { lay }
-import ./words { letters_of, split }
+import ./words { split }
 
 // Lists the letters from left to right, and puts "↓" before any that's upside down.
 fn seen(text: Str) -> Text {

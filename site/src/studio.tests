@@ -1,5 +1,5 @@
 import random
-import test_tabs { css }
+import test_tabs
 import ./gestures {
   draw, first_letter, open_still, open_with, printed, saved_poster, start_drawing,
 }

@@ -1,10 +1,11 @@
 import ./eye { is_filled }
 import ./layout { compose }
+import ./letters { letters_of }
 import ./poster { Poster }
 import ./quad { Bounds }
 import ./strokes { through }
 import ./tape { lay }
-import ./words { letters_of, split }
+import ./words { split }
 
 const sheet = Bounds { left: 0, top: 0, right: 1000, bottom: 800 }
 

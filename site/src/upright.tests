@@ -1,10 +1,11 @@
 import ./eye { corners_in }
 import ./geometry { Vector }
+import ./letters { letters_of }
 import ./poster { Poster }
 import ./printout { print }
 import ./strokes { arc, through }
 import ./tape { lay }
-import ./words { letters_of, split }
+import ./words { split }
 
 const leftward = through([(900, 300), (100, 300)])
 

@@ -1,11 +1,10 @@
-// Cuts a text into the words that are printed, each of which is kept in one piece.
-import unicode
+// Groups a text's letters into the words that are printed, each of which is kept in one piece.
+import ./letters { columns_of, ends_line, is_spacing, stands_alone }
 import ./scripts
 
 // What stands between a word and the one before it. Each line of the text is a ticket.
 pub type Break = no_space | space | new_ticket
 
-// A letter is what a reader sees as one character, such as "é" or a whole emoji.
 pub data Word { after: Break, letters: List<Text>, is_right_to_left: Bool = false }
 
 // The words of a whole text, the first of which starts a ticket.
@@ -29,48 +28,6 @@ pub fn Word.inserts(self) -> List<Bool> {
 
 // The printer has a fixed pitch, so a word's width is a count of columns.
 pub fn Word.columns(self) -> Int { @letters.sum(letter => columns_of(letter)) }
-
-pub fn columns_of(letter: Str) -> Int {
-  // Even a letter that has no width of its own gets a place.
-  claim 1 <= result <= 2
-
-  if letter.chars.any(c => may_be_picture(c)) { return 2 }
-  unicode.display_width(letter).clamp(1, 2)
-}
-
-// This has the first and last code of each range.
-const emoji: List<Int> = unicode.property_ranges("Emoji") else panic("Unicode lists its emoji")
-
-// A terminal takes many emoji as narrow, but a browser draws any that its font lacks as a picture.
-// Fonts do have the early ones, such as the digits and "©".
-fn may_be_picture(c: Char) -> Bool {
-  if c < '\u{2300}' { return false }
-  passed = emoji.partition_point(code => code < Int(c))
-  passed % 2 == 1 or emoji.get(passed) == Int(c)
-}
-
-// An invisible character stays with the letter that it belongs to, as an emoji's joiner does. One
-// that stands by itself is left out, or it would print as a hole.
-pub fn letters_of(text: Str) -> List<Text> {
-  var letters = List<Text>()
-  for letter in unicode.graphemes(text) {
-    if is_visible(letter) { letters.push(letter) }
-  }
-
-  letters
-}
-
-// Whether a line makes a ticket.
-pub fn has_word(line: Str) -> Bool {
-  unicode.graphemes(line).any(letter => is_visible(letter) and not is_spacing(letter))
-}
-
-fn is_visible(letter: Str) -> Bool { not letter.chars.all(c => is_invisible(c)) }
-
-// These are the soft hyphen, the direction marks and the like. A zero-width space is spacing.
-fn is_invisible(c: Char) -> Bool {
-  unicode.is_default_ignorable(c) and not unicode.is_letter(c) and c != '\u{200b}'
-}
 
 pub spec fn without_spacing(letters: [Text]) -> [Text] {
   letters.filter(letter => not is_spacing(letter))
@@ -207,68 +164,4 @@ fn is_first_line_leftward(words: [Word]) -> Bool? {
   }
 
   lead.map(it => it > 0)
-}
-
-// Writes words out again, with a line for each ticket.
-pub fn join(words: [Word]) -> Text {
-  // It has each word once and in order, and nothing else but the breaks between them.
-  claim if words.is_empty() {
-    result.is_empty()
-  } else {
-    result == spelling(words[0]) + written_on(words[1..])
-  }
-
-  var text = ""
-  for i, word in words {
-    if i > 0 { text.add(separator(word.after)) }
-    text.add(word.text())
-  }
-
-  text
-}
-
-// The queue marks the word that's next, and shows this after it.
-pub fn join_after_first(words: [Word]) -> Text {
-  require not words.is_empty()
-  claim result == written_on(words[1..])
-
-  join(words)[words[0].text().size..]
-}
-
-// Each word after the break that comes before it.
-pub spec fn written_on(words: [Word]) -> [u8] {
-  words.flat_map(word => match word.after {
-    :no_space => spelling(word)
-    :space => " " + spelling(word)
-    :new_ticket => "\n" + spelling(word)
-  })
-}
-
-table separator(between: Break) -> Str {
-  :no_space   => ""
-  :space      => " "
-  :new_ticket => "\n"
-}
-
-pub fn is_spacing(letter: Str) -> Bool {
-  ends_line(letter) or is_space(letter) or letter.chars.any(c => has_no_shape(c))
-}
-
-// A space may have something invisible stuck to it.
-fn is_space(letter: Str) -> Bool {
-  rest = unicode.trim(letter)
-  rest != letter and rest.chars.all(c => is_invisible(c))
-}
-
-// These are the control characters, the zero-width space and the two codes that aren't characters.
-// An SVG file can't even hold some of them.
-fn has_no_shape(c: Char) -> Bool {
-  c < ' ' or c is '\u{7f}'..='\u{9f}' | '\u{200b}' | '\u{fffe}' | '\u{ffff}'
-}
-
-fn ends_line(letter: Str) -> Bool { letter is "\n" | "\r\n" | "\r" | "\u{2028}" | "\u{2029}" }
-
-// Chinese and Japanese have no spaces, and a line of either may break before any character.
-fn stands_alone(letter: Str) -> Bool {
-  letter.chars.any(c => unicode.script(c) is :han | :hiragana | :katakana)
 }

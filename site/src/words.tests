@@ -1,3 +1,6 @@
+import unicode
+import ./letters { letters_of }
+
 fn words_of(text: Str) -> List<Word> { split(letters_of(text)) }
 fn texts_of(text: Str) -> List<Text> { words_of(text).map(word => word.text()) }
 
@@ -22,10 +25,6 @@ test "Japanese breaks between characters, but not before its punctuation" {
   expect texts_of("寿司を。") == ["寿", "司", "を。"]
 }
 
-test "joined words read as the text did, with its spacing tidied" {
-  expect join(words_of(" two  teas\n\n寿司 ")) == "two teas\n寿司"
-}
-
 test "any kind of line break starts a ticket, and a tab or a space doesn't" {
   expect words_of("a{each("\n", "\r", "\r\n", "\u{2028}", "\u{2029}")}b")[1].after == :new_ticket
   expect words_of("a{each(" ", "\t", "\u{a0}", "\u{3000}")}b")[1].after == :space
@@ -34,26 +33,6 @@ test "any kind of line break starts a ticket, and a tab or a space doesn't" {
 test "Chinese and both kinds of kana stand alone, but Korean and Russian keep their words" {
   expect texts_of("x茶すしパン") == ["x", "茶", "す", "し", "パ", "ン"]
   expect texts_of("김치 чай") == ["김치", "чай"]
-}
-
-test "cutting a text into letters loses nothing that can be seen" (text: Text) {
-  visible = unicode.split_where(text, c => unicode.is_default_ignorable(c)).join("")
-  kept = letters_of(text).join("")
-  expect unicode.split_where(kept, c => unicode.is_default_ignorable(c)).join("") == visible
-  expect letters_of(visible).join("") == visible
-}
-
-// The claims on `split` take on trust what's spacing, so this checks it against Unicode's own list.
-test "spaces and control characters are spacing, and nothing that has a shape is" {
-  var wrong = List<Int>()
-  for code in 0..0x20000 {
-    c = Char.of(code) else continue
-    is_blank = unicode.category(c).label is "Zs" | "Zl" | "Zp" | "Cc"
-      or code is 0x200b | 0xfeff | 0xfffe | 0xffff
-    if is_spacing("{c}") != is_blank { wrong.push(code) }
-  }
-
-  expect wrong == []
 }
 
 fn outline_of(text: Str) -> List<(Break, Int)> {
@@ -78,16 +57,4 @@ test "a character that can't be seen changes no word, gap or ticket, wherever it
 
 test "an accent doesn't hide a character that an SVG file can't hold" {
   expect texts_of("a\u{ffff}\u{301}b") == ["a", "b"]
-}
-
-test columns_of {
-  "i"        => 1
-  "7"        => 1
-  "©"        => 1
-  "ת"        => 1
-  "e\u{301}" => 1
-  "\u{301}"  => 1
-  "寿"       => 2
-  "🇯🇵"       => 2
-  "👩‍🍳"       => 2
 }

@@ -1,7 +1,7 @@
 // The field for the maker's words, and the queue of those that aren't printed yet.
 import icons { Icon }
 import ./keys
-import ./queue { Passage, directions_in_field, passages }
+import ./queue { Passage, directions_in_field, join, join_after_first, passages }
 import ./samples { Sample }
 import ./scene
 import ./studio
@@ -53,9 +53,9 @@ pub view Queue() {
             <span dir={dir_of(passage)}>
               if i == 0 {
                 <mark>{next.text()}</mark>
-                {words.join_after_first(passage.words)}
+                {join_after_first(passage.words)}
               } else {
-                {words.join(passage.words)}
+                {join(passage.words)}
               }
               if i + 1 < @shown.size { "\n" }
             </span>

@@ -4,6 +4,7 @@ import test_tabs { BrowserTab, css }
 import ./gestures {
   draw, open_still, open_two_strips, open_with, printed, queued, saved_poster, selected,
 }
+import ./letters { letters_of }
 import ./poster { Poster }
 import ./samples { Sample }
 import ./words
@@ -188,7 +189,7 @@ test "whatever the lines are, and however much is printed, each runs its own way
   rng.shuffle(edit lines)
   tab = open_with(lines.map(((text, _)) => text).join("\n"))
   ways = lines.flat_map(((text, way)) => {
-    words.split(words.letters_of(text)).map(word => (word.text(), way))
+    words.split(letters_of(text)).map(word => (word.text(), way))
   })
 
   for row in 1..9 {

@@ -45,7 +45,7 @@ view Marker(stroke: [Point], place: Int, sheet: Bounds) {
   start = stroke.first()?.vector() else return
   ahead = stroke.first_where(point => (point.vector() - start).length() >= scene.width / 2.0)
   heading = ((ahead else stroke[stroke.size - 1]).vector() - start).unit()
-  beside = start + heading.leftward() * (scene.width / 2.0 + 12.0)
+  beside = start + heading.quarter_turn_left() * (scene.width / 2.0 + 12.0)
   x = beside.x.clamp(marker_margin, F64(sheet.right) - marker_margin)
   y = beside.y.clamp(marker_margin, F64(sheet.bottom) - marker_margin)
 

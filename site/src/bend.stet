@@ -135,7 +135,7 @@ fn turns_of(stroke: [Point]) -> List<Vector> {
     if turns.size >= 2 {
       last = turns[turns.size - 1]
       (arriving, leaving) = (last - turns[turns.size - 2], point.vector() - last)
-      if arriving.leftward().along(leaving) == 0.0 and arriving.along(leaving) >= 0.0 {
+      if arriving.quarter_turn_left().along(leaving) == 0.0 and arriving.along(leaving) >= 0.0 {
         turns.pop()
       }
     }

@@ -1,24 +1,26 @@
-// Which way a browser runs a paragraph, by rules P2 and P3 of Unicode's bidirectional algorithm.
+// Which way the text field runs a paragraph, by rules P2 and P3 of Unicode's bidirectional
+// algorithm. The queue follows this, and the tape doesn't.
 import unicode
-import ./scripts { is_in_leftward_block }
+import ./direction { Direction, is_in_right_to_left_block }
 
 const right_to_left_mark = '\u{200f}'
 
 // The first character that has a direction decides, leaving out any between the marks of an
 // isolate.
-pub fn runs_right_to_left(paragraph: Str) -> Bool {
+pub fn field_direction(paragraph: Str) -> Direction {
   var isolates = 0
   for c in paragraph.chars {
     match c {
       '\u{2066}'..='\u{2068}' => isolates += 1
       '\u{2069}' if isolates > 0 => isolates -= 1
       else => if isolates == 0 and not has_no_direction(c) {
-        return c == right_to_left_mark or is_in_leftward_block(c)
+        is_right_to_left = c == right_to_left_mark or is_in_right_to_left_block(c)
+        return if is_right_to_left { :right_to_left } else { :left_to_right }
       }
     }
   }
 
-  false
+  :left_to_right
 }
 
 // These are the accents, and the other characters whose class in Unicode 17 isn't L, R or AL. They

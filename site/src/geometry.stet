@@ -8,8 +8,8 @@ pub fn Vector.degrees(self) -> F64 { @y.atan2(@x).to_degrees().floor_mod(360.0) 
 // The dot product, which is how far this goes along `direction` if that has a length of 1.
 pub fn Vector.along(self, direction: Vector) -> F64 { @x * direction.x + @y * direction.y }
 
-// A quarter turn to the left, as it's seen on the screen.
-pub fn Vector.leftward(self) -> Vector { Vector { x: @y, y: -@x } }
+// The left is as it's seen on the screen.
+pub fn Vector.quarter_turn_left(self) -> Vector { Vector { x: @y, y: -@x } }
 
 // The same direction with a length of 1. A vector of zero has no direction, so it points right.
 pub fn Vector.unit(self) -> Vector {

@@ -89,11 +89,11 @@ pub fn glyphs(printed: Printed, tape: [Slice]) -> List<Glyph> {
   claim every i, glyph in result { is_centered(glyph.middle, run_of(printed, i), tape) }
 
   // Only a right-to-left word has letters that are joined or mirrored.
-  claim printed.word.is_right_to_left
+  claim printed.word.direction == :right_to_left
     or every i, glyph in result { glyph.letter == printed.word.letters[i] }
 
   letters = printed.word.letters
-  is_right_to_left = printed.word.is_right_to_left
+  is_right_to_left = printed.word.direction == :right_to_left
   inserts = printed.word.inserts()
   var found = List<Glyph>(), passed = 0
   for i, letter in letters {
@@ -125,7 +125,7 @@ pub fn glyphs(printed: Printed, tape: [Slice]) -> List<Glyph> {
     passed += columns_of(letter)
   }
 
-  // Letters always go the way of the baseline, so those that are read leftward face the other edge.
+  // Letters always go the way of the baseline, so right-to-left ones face the other edge.
   if is_right_to_left { found.map(glyph => glyph.turned()) } else { found }
 }
 

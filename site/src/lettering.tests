@@ -23,7 +23,7 @@ fn print(
 
 fn corners_of(glyph: Glyph, width: F64) -> List<Vector> {
   forward = Vector { x: glyph.degrees.to_radians().cos(), y: glyph.degrees.to_radians().sin() }
-  (along, up) = (forward * (width * 0.1), forward.leftward() * (width * 0.17))
+  (along, up) = (forward * (width * 0.1), forward.quarter_turn_left() * (width * 0.17))
   [along + up, along - up, up - along, -along - up].map(corner => glyph.middle + corner)
 }
 
@@ -66,7 +66,7 @@ test "and where several strokes cross, bend and leave the sheet" (seed: u64) {
   )
 }
 
-// Wide letters, words with no gap between them, and lines that are read leftward in whole or part.
+// Wide letters, words with no gap between them, and lines that are right-to-left in whole or part.
 const medley = "two eggs on rye\na🥧b to go\nתה חם מאוד\n寿司 x2\nI\nhot תה please\n6 כוסות תה\n"
 
 // `way` is 1 if whoever reads the letter goes on along the tape, and -1 if they go back.

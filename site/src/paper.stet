@@ -99,7 +99,7 @@ pub fn free_edges(slices: [Slice]) -> Text {
 
 // The teeth bite into the paper, so a torn end covers nothing that a square one wouldn't.
 fn teeth_across(rib: Rib) -> List<Vector> {
-  bite = (rib.left - rib.right).leftward() * 0.09
+  bite = (rib.left - rib.right).quarter_turn_left() * 0.09
   List.filled_by(2 * teeth, i => rib.at(1.0 - F64(i) / F64(teeth)) + bite * F64(i % 2))
 }
 

@@ -18,7 +18,7 @@ fn is_under(slice: Slice, point: Vector) -> Bool {
 
 fn passes_below(a: Vector, b: Vector, point: Vector) -> Bool {
   (left, right) = if a.x < b.x { (a, b) } else { (b, a) }
-  left.x <= point.x < right.x and (point - left).along((right - left).leftward()) > 0.0
+  left.x <= point.x < right.x and (point - left).along((right - left).quarter_turn_left()) > 0.0
 }
 
 pub fn topmost(strips: [List<Slice>], point: Vector) -> Pick? {

@@ -96,7 +96,7 @@ spec fn is_before(near: Quad, far: Quad, direction: Vector) -> Bool {
 
 // Whether a line that's parallel to this side of `a` passes between the two.
 spec fn is_parted_at(a: Quad, b: Quad, side: Size) -> Bool {
-  across = (a.corners[(side + 1) % 4] - a.corners[side % 4]).leftward()
+  across = (a.corners[(side + 1) % 4] - a.corners[side % 4]).quarter_turn_left()
   is_before(a, b, across) or is_before(b, a, across)
 }
 
@@ -122,7 +122,7 @@ fn Quad.has_side_clear_of(self, other: Quad) -> Bool {
   claim result == is_parted_from(self, other)
 
   for i in 0..4 {
-    outward = (@corners[(i + 1) % 4] - @corners[i]).leftward()
+    outward = (@corners[(i + 1) % 4] - @corners[i]).quarter_turn_left()
     (low, high) = extent(@corners, outward)
     (other_low, other_high) = extent(other.corners, outward)
 

@@ -1,15 +1,16 @@
 // Writes out the words that aren't printed. Each line runs the way that it does in the text field.
 // That goes by how the whole line starts, so the queue's own words can't tell.
 import unicode
-import ./bidi
+import ./bidi { field_direction }
+import ./direction { Direction }
 import ./letters { is_spacing, is_visible }
 import ./words { Break, Word, spelling }
 
-// Whether the field runs each ticket's line from right to left. To it, U+2028 breaks no line.
-pub fn directions_in_field(text: Str) -> List<Bool> {
+// The way that the field runs each ticket's line. To it, U+2028 breaks no line.
+pub fn directions_in_field(text: Str) -> List<Direction> {
   unicode.split_where(text, c => c is '\n' | '\r' | '\u{2029}').flat_map(paragraph => {
     tickets = paragraph.split_text("\u{2028}").count(line => has_word(line))
-    List.filled(tickets, bidi.runs_right_to_left(paragraph))
+    List.filled(tickets, field_direction(paragraph))
   })
 }
 
@@ -19,10 +20,10 @@ fn has_word(line: Str) -> Bool {
 }
 
 // Lines in a row that run the same way. A long queue would be slow with an element for each line.
-pub data Passage { words: List<Word>, is_right_to_left: Bool }
+pub data Passage { words: List<Word>, direction: Direction }
 
 // The queue is the end of the text, so its lines have the last of the text's directions.
-pub fn passages(queue: [Word], directions: [Bool]) -> List<Passage> {
+pub fn passages(queue: [Word], directions: [Direction]) -> List<Passage> {
   claim result.flat_map(passage => passage.words) == queue
   claim every i, passage in result {
     not passage.words.is_empty() and (i == 0 or passage.words[0].after == :new_ticket)
@@ -31,13 +32,11 @@ pub fn passages(queue: [Word], directions: [Bool]) -> List<Passage> {
   var found = List<Passage>()
   var line = directions.size - queue.count(word => word.after == :new_ticket) - 1
   for word in queue {
-    invariant found.is_empty() or found[found.size - 1].is_right_to_left == directions[line]
+    invariant found.is_empty() or found[found.size - 1].direction == directions[line]
 
     if word.after == :new_ticket { line += 1 }
-    var passage = Passage { words: [], is_right_to_left: directions[line] }
-    if found.last()?.is_right_to_left == directions[line] and found.pop() is some(last) {
-      passage = last
-    }
+    var passage = Passage { words: [], direction: directions[line] }
+    if found.last()?.direction == directions[line] and found.pop() is some(last) { passage = last }
 
     passage.words.push(word)
     found.push(passage)

@@ -13,7 +13,7 @@ test "there's one direction for each ticket, however the text is spaced" (chosen
 }
 
 test "each queued word is shown in the direction of its own line" (
-  lines: List<(Bool, Bool)>,
+  lines: List<(Direction, Bool)>,
   printed: u8,
 ) {
   // A line has one word or two, and each word is its line's number.
@@ -27,7 +27,7 @@ test "each queued word is shown in the direction of its own line" (
   for passage in passages(queue, lines.map(it => it.0)) {
     for word in passage.words {
       line = word.text().to_int() else panic("each word is a number")
-      expect passage.is_right_to_left == lines[line].0
+      expect passage.direction == lines[line].0
     }
   }
 }

@@ -11,12 +11,12 @@ const bundle_size = 32
 pub fn band(slice: Slice, share: F64) -> Quad {
   // The claims below rely on this function, so its corners are written out again here. They go
   // around the slice from end to end, and reach equally far to each side of its middle.
-  spec leftward = (1.0 + share) / 2.0
-  spec rightward = (1.0 + -share) / 2.0
-  claim identical(result.corners[0], slice.from.right.toward(slice.from.left, leftward))
-  claim identical(result.corners[1], slice.to.right.toward(slice.to.left, leftward))
-  claim identical(result.corners[2], slice.to.right.toward(slice.to.left, rightward))
-  claim identical(result.corners[3], slice.from.right.toward(slice.from.left, rightward))
+  spec toward_left = (1.0 + share) / 2.0
+  spec toward_right = (1.0 + -share) / 2.0
+  claim identical(result.corners[0], slice.from.right.toward(slice.from.left, toward_left))
+  claim identical(result.corners[1], slice.to.right.toward(slice.to.left, toward_left))
+  claim identical(result.corners[2], slice.to.right.toward(slice.to.left, toward_right))
+  claim identical(result.corners[3], slice.from.right.toward(slice.from.left, toward_right))
 
   Quad([slice.from.at(share), slice.to.at(share), slice.to.at(-share), slice.from.at(-share)])
 }

@@ -1,40 +1,11 @@
-// Letters are set one at a time, so the browser can't do these things for a whole word.
+// Keeps the numbers and Latin names of a right-to-left word in their own order, mirrors its signs
+// and joins its Arabic letters. Letters are set one at a time, so the browser does none of that.
 import unicode
+import ./direction { reading_of }
 import ./mirrors { mirrored }
 
 const joiner = "\u{200d}"
 const non_joiner = "\u{200c}"
-
-// Which way a letter is read. Punctuation and emoji have no way of their own.
-type Reading = leftward | rightward | digit | neutral
-
-fn reading_of(letter: Str) -> Reading {
-  for c in letter.chars {
-    // N'Ko and Adlam write even their numbers from right to left.
-    if unicode.is_digit(c) {
-      return if unicode.script(c) is :nko | :adlam { :leftward } else { :digit }
-    }
-
-    if unicode.is_letter(c) {
-      return if is_in_leftward_block(c) { :leftward } else { :rightward }
-    }
-  }
-
-  :neutral
-}
-
-// Unicode keeps these ranges for scripts that are read from right to left.
-pub fn is_in_leftward_block(c: Char) -> Bool {
-  Int(c) is 0x590..=0x8ff | 0xfb1d..=0xfdff | 0xfe70..=0xfeff | 0x10800..=0x10fff
-    | 0x1e800..=0x1efff
-}
-
-// Returns none for a word that has no direction of its own, such as an emoji, "600" or "x6".
-pub fn is_right_to_left(letters: [Text]) -> Bool? {
-  if letters.any(letter => reading_of(letter) == :leftward) { return true }
-  if letters.any(letter => reading_of(letter) == :digit) { return none }
-  if letters.any(letter => reading_of(letter) == :rightward) { false } else { none }
-}
 
 // An insert is a number or a Latin name in a right-to-left word, and is read against the rest of
 // it. This tells which of such a word's letters are in one.
@@ -42,8 +13,8 @@ pub fn inserts(letters: [Text]) -> List<Bool> {
   claim result.size == letters.size
   claim every at, letter in letters {
     match reading_of(letter) {
-      :leftward => not result[at]
-      :rightward | :digit => result[at]
+      :right_to_left => not result[at]
+      :left_to_right | :digit => result[at]
       :neutral => true
     }
   }
@@ -52,17 +23,17 @@ pub fn inserts(letters: [Text]) -> List<Bool> {
 }
 
 fn is_inserted(letters: [Text], at: Int) -> Bool {
-  if not is_filling(letters[at]) { return reads_rightward(letters[at]) }
+  if not is_filling(letters[at]) { return reads_left_to_right(letters[at]) }
 
   // A sign goes with its number, as in "50%", and so does punctuation inside it, as in "3.50".
   beside = letters[max(at - 1, 0)..min(at + 2, letters.size)]
   if is_sign(letters[at]) and beside.any(it => reading_of(it) == :digit) { return true }
   before = letters[..at].last_where(it => not is_filling(it)) else return false
   after = letters[at..].first_where(it => not is_filling(it)) else return false
-  reads_rightward(before) and reads_rightward(after)
+  reads_left_to_right(before) and reads_left_to_right(after)
 }
 
-fn reads_rightward(letter: Str) -> Bool { reading_of(letter) is :rightward | :digit }
+fn reads_left_to_right(letter: Str) -> Bool { reading_of(letter) is :left_to_right | :digit }
 
 // Whatever is mirrored goes the way of its word. In an insert, "≤" would say the opposite, and a
 // pair of brackets could be half in it.

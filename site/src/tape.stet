@@ -17,7 +17,7 @@ pub data Rib { left: Vector, right: Vector }
 
 // The point that's `share` of the way from the middle to the left edge, where -1 is the right edge.
 pub fn Rib.at(self, share: F64) -> Vector { @right.toward(@left, (1.0 + share) / 2.0) }
-pub fn Rib.forward(self) -> Vector { (@right - @left).leftward().unit() }
+pub fn Rib.forward(self) -> Vector { (@right - @left).quarter_turn_left().unit() }
 pub fn Rib.reversed(self) -> Rib { Rib { left: @right, right: @left } }
 
 // Which side of the paper shows. A curl shows both, and counts its slices from 0.
@@ -97,8 +97,8 @@ pub fn curl_edge(step: Int) -> F64 { curl_angle(step).cos() / curl_breadth(step)
 // Folding mirrors the paper, so the crease is the mirror that turns one leg into the next.
 fn crease(before: [Vector], after: [Vector], width: F64) -> Rib {
   arriving = heading(before, before.size - 1)
-  line = (heading(after, 0) - arriving).leftward().unit()
-  slant = line.along(arriving.leftward())
+  line = (heading(after, 0) - arriving).quarter_turn_left().unit()
+  slant = line.along(arriving.quarter_turn_left())
   half = line * (width / 2.0 / max(slant.abs(), 0.45)).copysign(slant)
   Rib { left: after[0] + half, right: after[0] - half }
 }
@@ -144,6 +144,6 @@ fn heading(leg: [Vector], at: Int) -> Vector {
 fn rib_at(leg: [Vector], at: Int, width: F64) -> Rib { across(leg[at], heading(leg, at), width) }
 
 fn across(middle: Vector, direction: Vector, width: F64) -> Rib {
-  half = direction.leftward() * (width / 2.0)
+  half = direction.quarter_turn_left() * (width / 2.0)
   Rib { left: middle + half, right: middle - half }
 }

@@ -1,5 +1,6 @@
 // What makes a line of text look like a restaurant's ticket: a perforation, a numbered tag that
 // points the way to read, a heading and a barcode.
+import ./direction { small_print_direction }
 import ./layout { Layout, Printed, follow_tape, slices_per_column }
 import ./lettering { Baseline, Glyph, baseline_of }
 import ./paper { line_along, path }
@@ -197,11 +198,6 @@ fn Ticket.small_print_baseline(self, slices: Int) -> Baseline {
   }
 
   // Small print reads from left to right, so to face the way that Hebrew does, it ends at the tag.
-  is_turned = first.is_turned != @is_mostly_right_to_left()
+  is_turned = first.is_turned != (small_print_direction(@words) == :right_to_left)
   Baseline { origin: if is_turned { from + slices } else { from }, is_turned }
-}
-
-fn Ticket.is_mostly_right_to_left(self) -> Bool {
-  leftward = @words.filter(it => it.word.is_right_to_left)
-  leftward.sum(it => it.word.letters.size) * 2 > @words.sum(it => it.word.letters.size)
 }

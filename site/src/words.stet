@@ -1,11 +1,12 @@
 // Groups a text's letters into the words that are printed, each of which is kept in one piece.
+import ./direction { Direction, with_directions }
 import ./letters { columns_of, ends_line, is_spacing, stands_alone }
 import ./scripts
 
 // What stands between a word and the one before it. Each line of the text is a ticket.
 pub type Break = no_space | space | new_ticket
 
-pub data Word { after: Break, letters: List<Text>, is_right_to_left: Bool = false }
+pub data Word { after: Break, letters: List<Text>, direction: Direction = :left_to_right }
 
 // The words of a whole text, the first of which starts a ticket.
 pub type Words = List<Word> where it.is_empty() or it[0].after == :new_ticket
@@ -21,9 +22,12 @@ pub spec fn spelling(word: Word) -> [u8] { word.letters.flat_map(letter => lette
 // Which letters are read against the rest of the word.
 pub fn Word.inserts(self) -> List<Bool> {
   claim result.size == @letters.size
-  claim @is_right_to_left or not result.has(true)
+  claim @direction == :right_to_left or not result.has(true)
 
-  if @is_right_to_left { scripts.inserts(@letters) } else { List.filled(@letters.size, false) }
+  match @direction {
+    :right_to_left => scripts.inserts(@letters)
+    :left_to_right => List.filled(@letters.size, false)
+  }
 }
 
 // The printer has a fixed pitch, so a word's width is a count of columns.
@@ -116,52 +120,4 @@ pub fn split(letters: [Text]) -> Words {
   }
 
   with_directions(words)
-}
-
-spec fn has_leftward_word(words: [Word]) -> Bool {
-  any word in words { scripts.is_right_to_left(word.letters) == true }
-}
-
-// A word that has no direction of its own goes the way of its line, or a 6 could be read as 9.
-fn with_directions(words: [Word]) -> List<Word> {
-  claim result.size == words.size and every i, word in result {
-    word.after == words[i].after and word.letters == words[i].letters
-  }
-
-  claim result.flat_map(word => word.letters) == words.flat_map(word => word.letters)
-
-  // In a text that has nothing right-to-left, no word is turned round or mirrored.
-  claim has_leftward_word(words) or every word in result { not word.is_right_to_left }
-
-  // A line of only such words goes the way of the one above. Those at the top go by the first below
-  // that has a direction.
-  first = words.find_where(word => scripts.is_right_to_left(word.letters) is not none) else 0
-  var directed = List<Word>(), is_leftward_line = is_first_line_leftward(words[first..]) else false
-  for i, word in words {
-    invariant has_leftward_word(words) or not is_leftward_line
-
-    if word.after == :new_ticket {
-      is_leftward_line = is_first_line_leftward(words[i..]) else is_leftward_line
-    }
-
-    is_right_to_left = scripts.is_right_to_left(word.letters) else is_leftward_line
-    directed.push(Word { ..word, is_right_to_left })
-  }
-
-  directed
-}
-
-// A line goes the way that most of its letters do. Only words that have a direction count, and
-// without one of those this returns none.
-fn is_first_line_leftward(words: [Word]) -> Bool? {
-  claim has_leftward_word(words) or result != true
-
-  var lead: Int? = none
-  for i, word in words {
-    if i > 0 and word.after == :new_ticket { break }
-    is_right_to_left = scripts.is_right_to_left(word.letters) else continue
-    lead = (lead else 0) + if is_right_to_left { word.letters.size } else { -word.letters.size }
-  }
-
-  lead.map(it => it > 0)
 }

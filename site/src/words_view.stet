@@ -1,7 +1,8 @@
 // The field for the maker's words, and the queue of those that aren't printed yet.
 import icons { Icon }
+import ./direction { Direction }
 import ./keys
-import ./queue { Passage, directions_in_field, join, join_after_first, passages }
+import ./queue { directions_in_field, join, join_after_first, passages }
 import ./samples { Sample }
 import ./scene
 import ./studio
@@ -48,9 +49,9 @@ pub view Queue() {
     <div class="slip">
       if @queue.first() is some(next) {
         <p class="advice">{advice_for(next)}</p>
-        <p id="queue" dir={dir_of(@shown[0])} tabindex="0">
+        <p id="queue" dir={dir_of(@shown[0].direction)} tabindex="0">
           for i, passage in @shown key @shown.size - i {
-            <span dir={dir_of(passage)}>
+            <span dir={dir_of(passage.direction)}>
               if i == 0 {
                 <mark>{next.text()}</mark>
                 {join_after_first(passage.words)}
@@ -70,8 +71,9 @@ pub view Queue() {
   </section>
 }
 
-fn dir_of(passage: Passage) -> Literal {
-  if passage.is_right_to_left { "rtl" } else { "ltr" }
+table dir_of(direction: Direction) -> Literal {
+  :left_to_right => "ltr"
+  :right_to_left => "rtl"
 }
 
 fn advice_for(next: Word) -> Str {

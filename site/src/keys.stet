@@ -1,26 +1,21 @@
-// The keyboard's shortcuts, and the browser's own commands for Undo and Redo.
+// The keyboard's shortcuts. Those for Undo and Redo are in undo.stet.
 import browser
 import widgets/shortcuts { Command, Listener }
+import ./commands
 import ./pen
 import ./selection
-import ./studio
 import ./tools
+import ./undo
 
-type Shortcut = undo | redo | remove | nudge(dx: Int, dy: Int)
-
-const commands: List<Command<Shortcut>> = [
-  Command { id: Shortcut.undo, label: "Undo", keys: "mod+z" },
-  Command { id: Shortcut.redo, label: "Redo", keys: "mod+shift+z" },
-  Command { id: Shortcut.redo, label: "Redo", keys: "mod+y" },
-]
+type Shortcut = remove | nudge(dx: Int, dy: Int)
 
 // A Mac laptop's delete key is Backspace.
-const strip_commands = [
+const strip_keys = [
   Command { id: Shortcut.remove, label: "Remove", keys: "delete" },
   Command { id: Shortcut.remove, label: "Remove", keys: "backspace" },
 ]
 
-const move_commands = [
+const move_keys = [
   Command { id: Shortcut.nudge(-10, 0), label: "Move left", keys: "left" },
   Command { id: Shortcut.nudge(10, 0), label: "Move right", keys: "right" },
   Command { id: Shortcut.nudge(0, -10), label: "Move up", keys: "up" },
@@ -47,45 +42,15 @@ pub fn press(event: KeyEvent) {
     }
   }
 
-  is_for_strip = selection.strip is not none and not is_in(event, controls_with_keys)
-  var available = copy commands
-  if is_for_strip { available.extend(strip_commands) }
-  if is_for_strip and tools.tool == :move { available.extend(move_commands) }
+  undo.take_over_keys(event)
+  if selection.strip is none or is_in(event, controls_with_keys) { return }
 
-  // The listener would leave Undo and Redo to a text field. But the field's own history knows
-  // nothing of the words that the page puts there, and would mix older ones into them.
-  shortcut = @listener.press(KeyEvent { ..event, in_text_field: false }, available) else return
-  run(shortcut, event.in_text_field)
-}
-
-// The browser's menus reach that history too.
-pub fn take_over_command(event: TextEvent) {
-  shortcut = command_of(event) else return
-  event.prevent_default()
-  run(shortcut, event.in_text_field)
-}
-
-// A script's command can't be stopped, so the field has to ignore the text that it leaves.
-pub fn is_command(event: TextEvent) -> Bool { command_of(event) is not none }
-
-fn command_of(event: TextEvent) -> Shortcut? {
-  match event.input_type {
-    "historyUndo" => :undo
-    "historyRedo" => :redo
-    else => none
-  }
-}
-
-fn run(shortcut: Shortcut, is_in_field: Bool) {
+  var available = strip_keys.list()
+  if tools.tool == :move { available.extend(move_keys) }
+  shortcut = @listener.press(event, available) else return
   match shortcut {
-    :undo if not pen.stroke.is_empty() => pen.abandon()
-    // In the field, nothing happens while the button is disabled.
-    :undo if is_in_field and not studio.can_undo => {}
-    :redo if is_in_field and not studio.history.can_redo() => {}
-    :undo => studio.undo()
-    :redo => studio.redo()
-    :remove => studio.remove_strip()
-    :nudge(dx, dy) => studio.nudge_strip(dx, dy)
+    :remove => commands.remove_strip()
+    :nudge(dx, dy) => commands.nudge_strip(dx, dy)
   }
 }
 

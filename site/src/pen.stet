@@ -1,5 +1,6 @@
 // Follows the pointer while it draws. A stroke joins the poster only when it's finished.
 import browser
+import ./commands
 import ./geometry { Vector }
 import ./poster { Point, Stroke, moves_on }
 import ./replay
@@ -38,7 +39,7 @@ fn steps_of(event: PointerEvent) -> List<PointerEvent> {
 
 pub fn lift(event: PointerEvent) {
   if @pointer != event.id { return }
-  if studio.poster.is_worth_laying(@stroke) { studio.add_stroke(@stroke) }
+  if studio.poster.is_worth_laying(@stroke) { commands.add_stroke(@stroke) }
   abandon()
 }
 

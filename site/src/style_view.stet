@@ -1,5 +1,6 @@
 // The controls below the poster, which change how it looks.
 import widgets/toasts
+import ./commands
 import ./fit
 import ./poster { Shape, narrowest_tape, widest_tape }
 import ./studio
@@ -16,13 +17,13 @@ pub view StyleControls() {
           data-tip={theme.label}
           aria-pressed={theme == @poster.theme}
           style.background-color={theme.ground}
-          on.click={studio.set_theme(theme)}
+          on.click={commands.set_theme(theme)}
         ></button>
       }
     </div>
     <div class="segmented" role="group" aria-label="Shape">
       for shape in Shape.all {
-        <button aria-pressed={shape == @poster.shape} on.click={studio.set_shape(shape)}>
+        <button aria-pressed={shape == @poster.shape} on.click={commands.set_shape(shape)}>
           {shape.label}
         </button>
       }
@@ -31,12 +32,12 @@ pub view StyleControls() {
     <Switch
       label="Small print"
       is_on={@poster.has_small_print}
-      on.toggle={studio.show_small_print(value)}
+      on.toggle={commands.show_small_print(value)}
     />
     <Switch
       label="Upright tickets"
       is_on={@poster.has_upright_tickets}
-      on.toggle={studio.turn_tickets_upright(value)}
+      on.toggle={commands.turn_tickets_upright(value)}
     />
   </div>
 }
@@ -50,7 +51,7 @@ view WidthControls() {
       min={narrowest_tape}
       max={widest_tape}
       value={studio.poster.tape_width}
-      on.input={studio.slide_width(value)}
+      on.input={commands.slide_width(value)}
       on.change={studio.end_burst()}
     />
     <button
@@ -66,7 +67,7 @@ view WidthControls() {
 
 fn fit_words() {
   if fit.widest_that_fits(studio.poster) is some(width) {
-    studio.set_width(width)
+    commands.set_width(width)
   } else {
     toasts.show("No width holds every word. Draw more tape, or cut some words.", kind: :warning)
   }

@@ -1,19 +1,21 @@
 // The buttons above the poster.
 import icons { Icon }
 import widgets/menus { Menu, MenuItem }
+import ./commands
 import ./download
 import ./patterns { Pattern }
 import ./replay
 import ./studio
+import ./undo
 
 fn draw(pattern: Pattern) {
-  studio.use_pattern(pattern)
+  commands.use_pattern(pattern)
   replay.autoplay()
 }
 
 pub view Toolbar() {
   <div class="toolbar">
-    <button disabled={studio.poster.strokes.is_empty()} on.click={studio.clear_tape()}>
+    <button disabled={studio.poster.strokes.is_empty()} on.click={commands.clear_tape()}>
       <Icon name={icons.eraser}/>"Clear tape"
     </button>
     <Menu>
@@ -25,10 +27,10 @@ pub view Toolbar() {
     <button class="ghost" disabled={studio.poster.strokes.is_empty()} on.click={replay.play()}>
       <Icon name={icons.play}/>"Replay"
     </button>
-    <button class="ghost" disabled={not studio.can_undo} on.click={studio.undo()}>
+    <button class="ghost" disabled={not undo.can_undo} on.click={undo.press_button(:undo)}>
       <Icon name={icons.undo_2}/>"Undo"
     </button>
-    <button class="ghost" disabled={not studio.history.can_redo()} on.click={studio.redo()}>
+    <button class="ghost" disabled={not undo.can_redo} on.click={undo.press_button(:redo)}>
       <Icon name={icons.redo_2}/>"Redo"
     </button>
     <Menu class="primary end">

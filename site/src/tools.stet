@@ -2,6 +2,7 @@
 import widgets/toasts
 import ./arrange
 import ./bend
+import ./commands
 import ./geometry { Vector }
 import ./path { Path }
 import ./pen
@@ -98,7 +99,7 @@ fn cut(place: Int, along: F64) {
     return
   }
 
-  studio.replace_strip(place, [first, second])
+  commands.replace_strip(place, [first, second])
 }
 
 // A drag that's interrupted is kept, as a stroke is.
@@ -106,7 +107,7 @@ pub fn finish(event: PointerEvent) {
   if @tool == :draw { return pen.lift(event) }
   (place, drag) = held_by(event) else return
   selection.drop_drag()
-  if drag.path is some(path) { studio.replace_strip(place, [path]) }
+  if drag.path is some(path) { commands.replace_strip(place, [path]) }
 }
 
 fn held_by(event: PointerEvent) -> (Int, Drag)? {

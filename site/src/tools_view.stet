@@ -1,5 +1,6 @@
 // The tools, and the buttons for the selected strip.
 import icons { Icon }
+import ./commands
 import ./selection
 import ./studio
 import ./tools { Tool }
@@ -62,20 +63,20 @@ view StripButtons() {
   live is_idle = selection.strip is none
 
   <div class="strip-buttons" role="group" aria-label="Change the selected strip">
-    <button class="ghost" disabled={@is_idle} on.click={studio.reverse_strip()}>
+    <button class="ghost" disabled={@is_idle} on.click={commands.reverse_strip()}>
       <Icon name={icons.arrow_left_right}/>"Reverse"
     </button>
     <button
       class="ghost"
       disabled={@is_idle or selection.strip == 0}
-      on.click={studio.reorder_strip(-1)}
+      on.click={commands.reorder_strip(-1)}
     >
       <Icon name={icons.arrow_down_to_line}/>"Earlier"
     </button>
     <button
       class="ghost"
       disabled={@is_idle or selection.strip == studio.poster.strokes.size - 1}
-      on.click={studio.reorder_strip(1)}
+      on.click={commands.reorder_strip(1)}
     >
       <Icon name={icons.arrow_up_to_line}/>"Later"
     </button>
@@ -83,11 +84,11 @@ view StripButtons() {
       class="ghost"
       aria-pressed={studio.is_selected_tucked}
       disabled={@is_idle}
-      on.click={studio.switch_tuck()}
+      on.click={commands.switch_tuck()}
     >
       <Icon name={icons.send_to_back}/>"Tuck under"
     </button>
-    <button class="ghost" disabled={@is_idle} on.click={studio.remove_strip()}>
+    <button class="ghost" disabled={@is_idle} on.click={commands.remove_strip()}>
       <Icon name={icons.trash_2}/>"Remove"
     </button>
   </div>

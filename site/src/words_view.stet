@@ -1,11 +1,13 @@
 // The field for the maker's words, and the queue of those that aren't printed yet.
 import icons { Icon }
+import ./commands
 import ./direction { Direction }
-import ./keys
 import ./queue { directions_in_field, join, join_after_first, passages }
 import ./samples { Sample }
 import ./scene
 import ./studio
+import ./typing
+import ./undo
 import ./words { Word }
 
 // A word of more columns than this may be waiting even though there's plenty of blank tape.
@@ -17,7 +19,7 @@ pub view WordsField() {
       <label for="words">"Your words"</label>
       <span class="muted">"Try"</span>
       for sample in Sample.all {
-        <button class="small" on.click={studio.use_sample(sample)}>{sample.label}</button>
+        <button class="small" on.click={commands.use_sample(sample)}>{sample.label}</button>
       }
     </header>
     <textarea
@@ -26,8 +28,8 @@ pub view WordsField() {
       spellcheck="false"
       placeholder="Paste a poem, a rant or the lunch order. Each line becomes a ticket."
       value={studio.poster.text}
-      on.beforeinput={keys.take_over_command(event)}
-      on.input={if not keys.is_command(event) { studio.type_text(value) }}
+      on.beforeinput={undo.take_over_command(event)}
+      on.input={if not undo.is_command(event) { typing.type_text(value) }}
       on.blur={studio.end_burst()}
     ></textarea>
   </section>

@@ -1,8 +1,22 @@
-// Tells what an edit did to a text, which decides where a step of Undo ends.
+// Puts what's typed in the poster, and decides where a run of typing ends as a step of Undo.
+import ./poster { Poster }
+import ./studio
 
-pub data Edit { adds: Bool, erases: Bool }
+var has_just_added_text = false
 
-pub fn edit_between(before: Str, after: Str) -> Edit {
+pub fn type_text(text: Str) {
+  if text == studio.poster.text { return }
+
+  // What was just typed isn't in the history yet, so erasing has to start a step of its own.
+  typed = edit_between(studio.poster.text, text)
+  if typed.erases and @has_just_added_text { studio.end_burst() }
+  @has_just_added_text = typed.adds
+  studio.change_to(Poster { ..studio.poster, text }, part_of: :typing)
+}
+
+data Edit { adds: Bool, erases: Bool }
+
+fn edit_between(before: Str, after: Str) -> Edit {
   (old_chars, new_chars) = (before.chars.list(), after.chars.list())
   shorter = min(old_chars.size, new_chars.size)
   var head = 0, tail = 0

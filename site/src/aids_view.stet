@@ -1,7 +1,7 @@
 // The aids to rearranging. They're a picture of their own, over the poster's, so a download can't
 // have them.
 import ./paper
-import ./poster { Point, strip_along }
+import ./poster { Point, Strip }
 import ./quad { Bounds }
 import ./scene
 import ./selection
@@ -12,23 +12,25 @@ const marker_margin = 40.0
 
 pub view Aids(sheet: Bounds) {
   <svg id="aids" viewBox="0 0 {sheet.right} {sheet.bottom}" aria-hidden="true">
-    if scene.strokes.get(selection.strip else -1) is some(stroke) {
-      <Outline stroke={stroke} sheet={sheet}/>
+    if scene.strips.get(selection.strip else -1) is some(strip) {
+      <Outline strip={strip} sheet={sheet}/>
     }
-    for place, stroke in scene.strokes key place {
-      if place != selection.strip { <Marker stroke={stroke} place={place} sheet={sheet}/> }
+    for place, strip in scene.strips key place {
+      if place != selection.strip {
+        <Marker stroke={strip.stroke} place={place} sheet={sheet}/>
+      }
     }
 
     // The selected strip's marker comes last, so that no other hides it.
-    if selection.strip is some(place) and scene.strokes.get(place) is some(stroke) {
-      <Marker stroke={stroke} place={place} sheet={sheet}/>
+    if selection.strip is some(place) and scene.strips.get(place) is some(strip) {
+      <Marker stroke={strip.stroke} place={place} sheet={sheet}/>
     }
   </svg>
 }
 
 // It shows through any paper that's over the strip, so it's masked wherever that has print.
-view Outline(stroke: [Point], sheet: Bounds) {
-  live pieces = paper.pieces(strip_along(stroke, studio.poster.tape_width), [])
+view Outline(strip: Strip, sheet: Bounds) {
+  live pieces = paper.pieces(strip.slices(studio.poster.tape_width), [])
   live edges = @pieces.map(piece => paper.free_edges(piece.slices)).join("")
 
   <mask id="unprinted" maskUnits="userSpaceOnUse">

@@ -1,14 +1,14 @@
 // The rules for changing one strip among the others.
-import ./path { Path }
 import ./poster { Point, Poster, Shape, Strip, Stroke, bleed }
+import ./ruler { Ruler }
 
-// Puts any number of pieces in a strip's place, tucked if it was. Every change to a strip's path
+// Puts any number of pieces in a strip's place, tucked if it was. Every change to a strip's stroke
 // goes through this.
 pub fn replaced(strips: [Strip], place: Int, pieces: [Stroke]) -> List<Strip> {
   require 0 <= place < strips.size
   claim result.size == strips.size - 1 + pieces.size
   claim every i, piece in pieces {
-    result[place + i].path == piece and result[place + i].is_tucked == strips[place].is_tucked
+    result[place + i].stroke == piece and result[place + i].is_tucked == strips[place].is_tucked
   }
 
   // No other strip changes, and nor does their order.
@@ -16,7 +16,7 @@ pub fn replaced(strips: [Strip], place: Int, pieces: [Stroke]) -> List<Strip> {
   claim every i in place + 1..strips.size { result[i - 1 + pieces.size] == strips[i] }
 
   is_tucked = strips[place].is_tucked
-  strips[..place] + pieces.map(path => Strip { path, is_tucked }) + strips[place + 1..]
+  strips[..place] + pieces.map(stroke => Strip { stroke, is_tucked }) + strips[place + 1..]
 }
 
 pub fn swapped(strips: [Strip], place: Int, other: Int) -> List<Strip> {
@@ -37,7 +37,7 @@ pub fn tuck_switched(poster: Poster, place: Int) -> Poster {
     strip.is_tucked == (poster.strips()[i].is_tucked != (i == place))
   }
 
-  // Nothing else changes, so every strip keeps its path and its place in the reading order.
+  // Nothing else changes, so every strip keeps its stroke and its place in the reading order.
   claim identical(result, Poster { ..poster, tucked: result.tucked })
 
   var tucked = poster.tucked
@@ -53,9 +53,9 @@ pub proof fn switching_twice_gives_back_the_poster(poster: Poster, place: Int) {
 // Whether a stroke could be drawn through this coordinate, on a sheet that has a side of this size.
 spec fn is_drawable(at: Int, side: Int) -> Bool { -120 <= at <= side + 120 }
 
-// Moves a path by (dx, dy), or as much of each as a drawn stroke could go.
+// Moves a stroke by (dx, dy), or as much of each as a drawn stroke could go.
 pub fn moved(stroke: [Point], shape: Shape, dx: Int, dy: Int) -> Stroke {
-  // Every point moves alike, so the path is never squashed.
+  // Every point moves alike, so the stroke is never squashed.
   claim result.size == stroke.size
   claim every i, point in stroke {
     result[i].x - point.x == result[0].x - stroke[0].x
@@ -96,9 +96,9 @@ fn shift_within(coordinates: [Int], side: Int, wanted: Int) -> Int {
   wanted.clamp(min(-bleed - lowest, 0), max(side + bleed - highest, 0))
 }
 
-// Tears a path in two, this far along it. Returns none if a piece would be too short to be drawn.
+// Tears a stroke in two, this far along it. Returns none if a piece would be too short to be drawn.
 pub fn torn(poster: Poster, stroke: [Point], along: F64) -> (Stroke, Stroke)? {
-  // The pieces meet at the tear, and have the path's own points, once each and in order.
+  // The pieces meet at the tear, and have the stroke's own points, once each and in order.
   claim if result is some((first, second)) {
     first.size >= 1
       and second.size >= 1
@@ -110,9 +110,9 @@ pub fn torn(poster: Poster, stroke: [Point], along: F64) -> (Stroke, Stroke)? {
     poster.is_worth_laying(first) and poster.is_worth_laying(second)
   }
 
-  path = Path(stroke)
-  next = path.next_point(along)
-  tear = poster.shape.point_near(path.at(along))
+  ruler = Ruler(stroke)
+  next = ruler.next_point(along)
+  tear = poster.shape.point_near(ruler.at(along))
   (first, second) = (stroke[..next] + [tear], [tear] + stroke[next..])
   if poster.is_worth_laying(first) and poster.is_worth_laying(second) {
     (first, second)

@@ -4,44 +4,44 @@ import ./eye { distance_to, length_of, top_at }
 import ./geometry { Vector }
 import ./lettering { glyphs }
 import ./letters { letters_of }
-import ./poster { strip_along, tape_along }
+import ./poster { tape_along }
 import ./printout { print }
 import ./strokes { scribbled_poster, stroke_through }
 import ./words { split }
 
-test "a moved path stops whole at each limit, and slides along it" {
-  path = stroke_through([(100, 200), (700, 300)])
-  expect moved(path, :wide, -600, 5) == stroke_through([(-120, 205), (480, 305)])
-  expect moved(path, :wide, 9999, 9999) == stroke_through([(720, 920), (1320, 1020)])
-  expect moved(path, :tall, 9999, -9999) == stroke_through([(420, -120), (1020, -20)])
+test "a moved stroke stops whole at each limit, and slides along it" {
+  stroke = stroke_through([(100, 200), (700, 300)])
+  expect moved(stroke, :wide, -600, 5) == stroke_through([(-120, 205), (480, 305)])
+  expect moved(stroke, :wide, 9999, 9999) == stroke_through([(720, 920), (1320, 1020)])
+  expect moved(stroke, :tall, 9999, -9999) == stroke_through([(420, -120), (1020, -20)])
 }
 
 test "a cut leaves each piece at least half a tape's width" {
-  path = stroke_through([(100, 200), (300, 200), (300, 500)])
-  expect torn(Poster {}, path, 29.0) is none and torn(Poster {}, path, 471.0) is none
-  expect torn(Poster {}, path, 30.0)?.0 == stroke_through([(100, 200), (130, 200)])
-  expect torn(Poster {}, path, 470.0)?.1 == stroke_through([(300, 470), (300, 500)])
-  expect torn(Poster { tape_width: 96 }, path, 47.0) is none
+  stroke = stroke_through([(100, 200), (300, 200), (300, 500)])
+  expect torn(Poster {}, stroke, 29.0) is none and torn(Poster {}, stroke, 471.0) is none
+  expect torn(Poster {}, stroke, 30.0)?.0 == stroke_through([(100, 200), (130, 200)])
+  expect torn(Poster {}, stroke, 470.0)?.1 == stroke_through([(300, 470), (300, 500)])
+  expect torn(Poster { tape_width: 96 }, stroke, 47.0) is none
 }
 
-test "a cut at the middle of any slice tears the path right there" (seed: u64) {
+test "a cut at the middle of any slice tears the stroke right there" (seed: u64) {
   set_time_limit(120s)
   poster = scribbled_poster(seed)
   stroke = poster.strokes[0]
-  for i, slice in strip_along(stroke, poster.tape_width) {
+  for i, slice in poster.strips()[0].slices(poster.tape_width) {
     if i % 9 != 0 { continue }
     middle = slice.from.at(0.0).toward(slice.to.at(0.0), 0.5)
-    along = Path(stroke).nearest(middle, slice.span.0, slice.span.1)
+    along = Ruler(stroke).nearest(middle, slice.span.0, slice.span.1)
     (first, second) = torn(poster, stroke, along) else continue
 
     // Smoothing takes the tape inside a bend, by at most a third of its width at a hairpin.
-    expect (Path(stroke).at(slice.span.0) - slice.from.at(0.0)).length()
+    expect (Ruler(stroke).at(slice.span.0) - slice.from.at(0.0)).length()
       < F64(poster.tape_width) / 3.0
 
-    // A long slice cuts across a curve, so the tear is the nearest place on its part of the path,
+    // A long slice cuts across a curve, so the tear is the nearest place on its part of the stroke,
     // rounded to whole units.
     for step in 0..=20 {
-      other = Path(stroke).at(slice.span.0 + (slice.span.1 - slice.span.0) * F64(step) / 20.0)
+      other = Ruler(stroke).at(slice.span.0 + (slice.span.1 - slice.span.0) * F64(step) / 20.0)
       expect (second[0].vector() - middle).length() < (other - middle).length() + 0.71
     }
 
@@ -51,14 +51,14 @@ test "a cut at the middle of any slice tears the path right there" (seed: u64) {
 }
 
 test "each strip keeps its own tuck as others come and go around it" {
-  path = stroke_through([(100, 200), (700, 300)])
-  poster = Poster { strokes: [path, path, path], tucked: Set.of([1]) }
+  stroke = stroke_through([(100, 200), (700, 300)])
+  poster = Poster { strokes: [stroke, stroke, stroke], tucked: Set.of([1]) }
   strips = poster.strips()
   changes = [
     replaced(strips, 0, []),
     replaced(strips, 1, []),
-    replaced(strips, 0, [path, path]),
-    replaced(strips, 1, [path, path]),
+    replaced(strips, 0, [stroke, stroke]),
+    replaced(strips, 1, [stroke, stroke]),
     swapped(strips, 1, 2),
   ]
   expect changes.map(it => poster.with_strips(it).tucked.keys()) == [[0], [], [2], [1, 2], [2]]

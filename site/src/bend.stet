@@ -1,9 +1,9 @@
 // Bends a stroke around one place on it. Its tape is then laid as usual, so a sharp bend folds.
 import ./geometry { Vector }
-import ./path { Path }
 import ./poster { Point, Poster, Stroke }
+import ./ruler { Ruler }
 
-// The path follows for this many tape widths on either side of the place that's pulled.
+// The stroke follows for this many tape widths on either side of the place that's pulled.
 const reach_in_widths = 3.0
 
 // A long, straight stretch is given this many points in each tape width, so that it can curve.
@@ -24,7 +24,7 @@ pub fn bent(poster: Poster, stroke: [Point], along: F64, pull: Vector) -> Stroke
     best = pulled_less(poster, stroke, along, pull) else return stroke
   }
 
-  // Sliding a point along a straight stretch leaves the path as it was.
+  // Sliding a point along a straight stretch leaves its shape as it was.
   if turns_of(best) == turns_of(stroke) { stroke } else { best }
 }
 
@@ -48,18 +48,18 @@ fn pulled_less(poster: Poster, stroke: [Point], along: F64, pull: Vector) -> Str
 }
 
 fn pulled(poster: Poster, stroke: [Point], along: F64, pull: Vector) -> Stroke {
-  (width, length) = (F64(poster.tape_width), Path(stroke).length())
+  (width, length) = (F64(poster.tape_width), Ruler(stroke).length())
   reach = reach_in_widths * width
 
   // Nobody can press the very end, so a press that's near enough counts as one.
   end_zone = min(width, length / 3.0)
   if along < end_zone {
     backward = stroke.reversed()
-    return end_bend(Path(backward), length - along, pull, reach).apply(poster, backward).reversed()
+    return end_bend(Ruler(backward), length - along, pull, reach).apply(poster, backward).reversed()
   }
 
   if length - along < end_zone {
-    return end_bend(Path(stroke), along, pull, reach).apply(poster, stroke)
+    return end_bend(Ruler(stroke), along, pull, reach).apply(poster, stroke)
   }
 
   Bend { pull, from: along - reach, peak: along, to: along + reach, end: length }.apply(
@@ -67,41 +67,41 @@ fn pulled(poster: Poster, stroke: [Point], along: F64, pull: Vector) -> Stroke {
   )
 }
 
-// An end that's pushed in backs along its own path, or the tape would crumple. What's left of the
+// An end that's pushed in backs along the stroke, or the tape would crumple. What's left of the
 // pull then bends it. The other end stays put, however short the strip is.
-fn end_bend(path: Path, along: F64, pull: Vector, reach: F64) -> Bend {
+fn end_bend(ruler: Ruler, along: F64, pull: Vector, reach: F64) -> Bend {
   from = max(along - reach, 0.0)
-  target = path.at(along) + pull
+  target = ruler.at(along) + pull
 
-  // It backs only while that brings it nearer, so it can't jump to where the path comes round
+  // It backs only while that brings it nearer, so it can't jump to where the stroke comes round
   // again. The strides are long enough to step over a hand's wobble.
   (furthest, stride) = (min(from + 1.0, along), reach / 12.0)
   var back = along
   while back - stride > furthest
-      and (path.at(back - stride) - target).length() < (path.at(back) - target).length() {
+      and (ruler.at(back - stride) - target).length() < (ruler.at(back) - target).length() {
     back -= stride
   }
 
-  peak = path.nearest(target, max(back - stride, furthest), min(back + stride, along))
+  peak = ruler.nearest(target, max(back - stride, furthest), min(back + stride, along))
 
   // The tip that's beyond the press comes along, but is used up before the tape folds back.
-  tip = min(path.length() - along, peak - furthest)
-  Bend { pull: target - path.at(peak), from, peak, to: F64.infinity(), end: peak + tip }
+  tip = min(ruler.length() - along, peak - furthest)
+  Bend { pull: target - ruler.at(peak), from, peak, to: F64.infinity(), end: peak + tip }
 }
 
 fn Bend.apply(self, poster: Poster, stroke: [Point]) -> Stroke {
-  path = Path(stroke)
+  ruler = Ruler(stroke)
   (first, last) = (max(@from, 0.0), min(@to, @end))
-  stops = [first, @peak, last].list() + path.distances.filter(it => first < it < last)
+  stops = [first, @peak, last].list() + ruler.distances.filter(it => first < it < last)
   places = filled_in(stops.sorted(), F64(poster.tape_width) / points_per_width)
 
-  var points: Stroke = stroke[..path.distances.partition_point(it => it < first)]
+  var points: Stroke = stroke[..ruler.distances.partition_point(it => it < first)]
   for place in places {
-    point = poster.shape.point_near(path.at(place) + @pull * @share_at(place))
+    point = poster.shape.point_near(ruler.at(place) + @pull * @share_at(place))
     if points.last() != point { points.push(point) }
   }
 
-  if last < @end { points.extend(stroke[path.next_point(last)..]) }
+  if last < @end { points.extend(stroke[ruler.next_point(last)..]) }
   points
 }
 

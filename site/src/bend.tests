@@ -1,6 +1,6 @@
 import random
 import ./eye { distance_to, length_of }
-import ./poster { Shape, strip_along }
+import ./poster { Shape, Strip }
 import ./strokes { arc, scribbled_poster, stroke_through }
 
 fn straight(from: Int, to: Int) -> Stroke { stroke_through([(from, 200), (to, 200)]) }
@@ -9,7 +9,7 @@ fn pull_on(stroke: [Point], along: Int, dx: Int, dy: Int) -> Stroke {
   bent(Poster {}, stroke, F64(along), Vector { x: F64(dx), y: F64(dy) })
 }
 
-fn folds_in(stroke: [Point]) -> Int { strip_along(stroke, 60).count(it => it.end == :crease) }
+fn folds_in(stroke: [Point]) -> Int { Strip { stroke }.slices(60).count(it => it.end == :crease) }
 
 test "a gentle pull makes no fold, and a sharp one folds" {
   for along in 0..=600 by 20 {
@@ -22,7 +22,8 @@ test "a gentle pull makes no fold, and a sharp one folds" {
 }
 
 test "beyond three widths, even the smoothed paper stays within a unit of where it was" {
-  for slice in strip_along(pull_on(straight(100, 700), 300, 0, 60), 60) {
+  dipped = Strip { stroke: pull_on(straight(100, 700), 300, 0, 60) }
+  for slice in dipped.slices(60) {
     middle = slice.to.at(0.0)
     if (middle.x - 400.0).abs() >= 180.0 { expect (middle.y - 200.0).abs() < 1.0 }
   }
@@ -36,7 +37,7 @@ test "pulling an end lengthens or shortens the strip" {
   expect turns_of(at_start) == turns_of(straight(100 - change, 700))
 }
 
-test "a curved end backs along its own path" {
+test "a curved end backs along its own stroke" {
   curve = arc(150.0, 180).map(it => Shape.wide.point_near(it))
   pull = curve[45].vector() - curve[60].vector()
   shorter = bent(Poster {}, curve, length_of(curve), pull)
@@ -72,7 +73,7 @@ test "a short strip stops at the least that could be drawn, and its other end st
   expect turns_of(pull_on(straight(100, 120), 19, 200, 0)) == turns_of(straight(100, 320))
 }
 
-test "a pull that leaves the path as it was leaves the stroke as it was" {
+test "a pull that leaves a stroke's shape as it was leaves its points as they were" {
   expect pull_on(straight(100, 700), 300, each(0, 30), 0) == straight(100, 700)
   expect pull_on(straight(-120, 700), 0, -50, 0) == straight(-120, 700)
 }
@@ -82,7 +83,7 @@ test "a point that's repeated far from the bend is left as it is" {
   expect pull_on(repeated, 300, 0, 60).starts_with(repeated[..2])
 }
 
-test "any bend takes its point along, and leaves the path beyond three widths" (seed: u64) {
+test "any bend takes its point along, and leaves the stroke beyond three widths" (seed: u64) {
   poster = scribbled_poster(seed)
   (stroke, width) = (poster.strokes[0], F64(poster.tape_width))
   var rng = random.new(seed)

@@ -30,8 +30,8 @@ pub fn reverse_strip() {
 
 pub fn nudge_strip(dx: Int, dy: Int) {
   place = selection.strip else return
-  path = arrange.moved(studio.poster.strokes[place], studio.poster.shape, dx, dy)
-  strips = arrange.replaced(studio.poster.strips(), place, [path])
+  stroke = arrange.moved(studio.poster.strokes[place], studio.poster.shape, dx, dy)
+  strips = arrange.replaced(studio.poster.strips(), place, [stroke])
   studio.change_to(studio.poster.with_strips(strips), part_of: :nudging)
 }
 

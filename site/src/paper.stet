@@ -56,14 +56,14 @@ pub fn outline(slices: [Slice]) -> Text {
   (first, last) = (slices[0], slices[slices.size - 1])
   var points = line_along(slices, 1.0) + far_end(last) + line_along(slices, -1.0).reversed()
   if first.start == :tear { points.append(teeth_across(first.from.reversed())) }
-  path(points) + "Z"
+  svg_path(points) + "Z"
 }
 
 // The part of a curl where the face shows.
 pub fn curl_face(slices: [Slice]) -> Text {
   ribs = ribs_of(slices)
   raised_edge = List.filled_by(ribs.size, step => ribs[step].at(curl_edge(step)))
-  path(line_along(slices, 1.0) + far_end(slices[slices.size - 1]) + raised_edge.reversed()) + "Z"
+  svg_path(line_along(slices, 1.0) + far_end(slices[slices.size - 1]) + raised_edge.reversed()) + "Z"
 }
 
 // At a seam, a piece reaches under the next, or a hairline would show between them.
@@ -79,7 +79,7 @@ fn far_end(last: Slice) -> List<Vector> {
 // The two lines that are ruled along the face of the paper.
 pub fn rules(slices: [Slice]) -> Text {
   whole = slices.filter(slice => slice.start != :tear and slice.end != :tear)
-  path(line_along(whole, 0.88)) + path(line_along(whole, -0.88))
+  svg_path(line_along(whole, 0.88)) + svg_path(line_along(whole, -0.88))
 }
 
 // The edges that cast a shadow, which leaves out the seams between pieces.
@@ -91,7 +91,7 @@ pub fn free_edges(slices: [Slice]) -> Text {
     var points = line_along(slices, share)
     if first.start != :flat { points.insert(0, first.from.at(-share)) }
     if last.end == :tear { points.push(last.to.at(-share)) }
-    edges.add(path(points))
+    edges.add(svg_path(points))
   }
 
   edges
@@ -112,7 +112,7 @@ pub fn line_along(slices: [Slice], share: F64) -> List<Vector> {
   ribs_of(slices).map(rib => rib.at(share))
 }
 
-pub fn path(points: [Vector]) -> Text {
+pub fn svg_path(points: [Vector]) -> Text {
   if points.is_empty() { return "" }
   "M" + points.map(point => "{point.x.to_fixed(1)},{point.y.to_fixed(1)}").join(" ")
 }

@@ -26,10 +26,10 @@ pub data Point { x: Coordinate, y: Coordinate }
 pub Point is Json
 pub type Stroke = List<Point>
 
-// The tape of one stroke.
-pub data Strip { path: Stroke, is_tucked: Bool = false }
+// A stroke is the points that were drawn, and a strip is the tape that's laid along them.
+pub data Strip { stroke: Stroke, is_tucked: Bool = false }
 
-pub fn untucked(strokes: [Stroke]) -> List<Strip> { strokes.map(path => Strip { path }) }
+pub fn untucked(strokes: [Stroke]) -> List<Strip> { strokes.map(stroke => Strip { stroke }) }
 
 pub fn Point.vector(self) -> Vector { Vector { x: F64(@x), y: F64(@y) } }
 
@@ -59,10 +59,10 @@ pub Poster is Json { has_upright_tickets as "has_upright_words" }
 
 pub fn Poster.strips(self) -> List<Strip> {
   // Other claims rely on this function, so what it gives is written out again here.
-  claim result.map(strip => strip.path) == @strokes
+  claim result.map(strip => strip.stroke) == @strokes
   claim every place, strip in result { strip.is_tucked == @tucked.has(place) }
 
-  List.filled_by(@strokes.size, i => Strip { path: @strokes[i], is_tucked: @tucked.has(i) })
+  List.filled_by(@strokes.size, i => Strip { stroke: @strokes[i], is_tucked: @tucked.has(i) })
 }
 
 // Strips are added, removed and reordered through this, so that each keeps its own tuck.
@@ -75,7 +75,7 @@ pub fn Poster.with_strips(self, strips: [Strip]) -> Poster {
     if strip.is_tucked { tucked.add(place) }
   }
 
-  Poster { ..self, strokes: strips.map(strip => strip.path), tucked }
+  Poster { ..self, strokes: strips.map(strip => strip.stroke), tucked }
 }
 
 pub fn Poster.sheet(self) -> Bounds {
@@ -115,11 +115,8 @@ pub fn tape_along(strips: [Strip], width: TapeWidth) -> List<Slice> {
 }
 
 pub fn Strip.slices(self, width: TapeWidth) -> List<Slice> {
-  strip_along(@path, width).map(slice => Slice { ..slice, is_tucked: @is_tucked })
-}
-
-pub fn strip_along(stroke: [Point], width: TapeWidth) -> List<Slice> {
-  lay(stroke.map(point => point.vector()), F64(width))
+  laid = lay(@stroke.map(point => point.vector()), F64(width))
+  laid.map(slice => Slice { ..slice, is_tucked: @is_tucked })
 }
 
 // A click, or a slip of the hand, would only leave a sliver of paper.

@@ -32,12 +32,12 @@ pub fn finish() {
 }
 
 fn first_part(whole: [Strip], share: F64) -> List<Strip> {
-  var points_left = (F64(whole.sum(strip => strip.path.size)) * share).to_int_clamped()
+  var points_left = (F64(whole.sum(strip => strip.stroke.size)) * share).to_int_clamped()
   var part = List<Strip>()
   for strip in whole {
     if points_left <= 0 { break }
-    part.push(Strip { ..strip, path: strip.path[..min(points_left, strip.path.size)] })
-    points_left -= strip.path.size
+    part.push(Strip { ..strip, stroke: strip.stroke[..min(points_left, strip.stroke.size)] })
+    points_left -= strip.stroke.size
   }
 
   part

@@ -27,7 +27,7 @@ test "touching the poster ends a replay, and loses no tape" {
 test "a tucked strip is fed out in its turn, under the one before it" {
   across = stroke_through([(100, 200), (150, 200), (200, 200)])
   down = stroke_through([(150, 150), (150, 250), (150, 350)])
-  whole = [Strip { path: across }, Strip { path: down, is_tucked: true }]
+  whole = [Strip { stroke: across }, Strip { stroke: down, is_tucked: true }]
   expect first_part(whole, 0.5) == [whole[0]]
-  expect first_part(whole, 0.9) == [whole[0], Strip { path: down[..2], is_tucked: true }]
+  expect first_part(whole, 0.9) == [whole[0], Strip { stroke: down[..2], is_tucked: true }]
 }

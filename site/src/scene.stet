@@ -12,25 +12,25 @@ import ./words { split }
 
 pub live width = F64(studio.poster.tape_width)
 
-// While a strip is dragged, its new path stands in for the one in the poster.
-live dragged: List<Strip> = if selection.drag?.path is some(path) {
-  [Strip { path, is_tucked: studio.is_selected_tucked }]
+// While a strip is dragged, its new stroke stands in for the one in the poster.
+live dragged: List<Strip> = if selection.drag?.stroke is some(stroke) {
+  [Strip { stroke, is_tucked: studio.is_selected_tucked }]
 } else {
   []
 }
 
 live held = if @dragged.is_empty() { none } else { selection.strip }
-live below: List<Strip> = replay.strips[..(@held else replay.strips.size)]
-live above: List<Strip> = if @held is some(held) { replay.strips[held + 1..] } else { [] }
-pub live strokes = (@below + @dragged + @above).map(strip => strip.path)
+live earlier: List<Strip> = replay.strips[..(@held else replay.strips.size)]
+live later: List<Strip> = if @held is some(held) { replay.strips[held + 1..] } else { [] }
+pub live strips = @earlier + @dragged + @later
 
 // These are apart so that, while someone draws or drags, only that one stroke is laid again.
-live tape_below = tape_along(@below, studio.poster.tape_width)
-live tape_above = tape_along(@above, studio.poster.tape_width)
+live earlier_tape = tape_along(@earlier, studio.poster.tape_width)
+live later_tape = tape_along(@later, studio.poster.tape_width)
 
-pub live tape = @tape_below
+pub live tape = @earlier_tape
   + tape_along(@dragged + untucked([pen.stroke]), studio.poster.tape_width)
-  + @tape_above
+  + @later_tape
 
 live words = split(letters_of(studio.poster.text))
 pub live printout = print(@words, @tape, studio.poster.sheet(), studio.poster.has_upright_tickets)

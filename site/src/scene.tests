@@ -1,15 +1,12 @@
 import random
 import test_tabs { BoundingBox, BrowserTab, css }
-import ./gestures {
-  draw, open_two_strips, open_with, order, printed, queued, saved_poster, selected, start_drawing,
-  strokes_of, svg_of,
-}
+import ./gestures { draw, open_two_strips, open_with, order, printed, queued, saved_poster, selected, start_drawing, strokes_of, svg_of }
 
 with test_tabs
 
 fn picture(tab: BrowserTab) -> List<BoundingBox> { tab.bounding_boxes(css(".face, .back, .word")) }
 
-// Presses on a point of some strip's path, and works on whichever strip that selects.
+// Presses on a point of some strip's stroke, and works on whichever strip that selects.
 fn work_at_random(tab: BrowserTab, edit rng: random.Rng) {
   before = strokes_of(tab)
   points = before.flatten().filter(((x, y)) => 20 < x < 1180 and 20 < y < 880)

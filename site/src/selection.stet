@@ -2,9 +2,9 @@
 import ./geometry { Vector }
 import ./poster { Stroke }
 
-// A pointer that went down on the selected strip, at a place that's `along` its path. Once it has
-// moved, `path` is what that will be if it's let go.
-pub data Drag { pointer: Int, from: Vector, along: F64, path: Stroke? = none }
+// A pointer that went down on the selected strip, at a place that's `along` its stroke. Once it has
+// moved, `stroke` is what that will be if it's let go.
+pub data Drag { pointer: Int, from: Vector, along: F64, stroke: Stroke? = none }
 
 // Its place in the reading order, counted from 0.
 pub var strip: Int? = none

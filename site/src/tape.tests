@@ -1,4 +1,4 @@
-import ./poster { strip_along }
+import ./poster { Strip }
 import ./strokes { arc, is_near, scribbled_poster, through }
 
 // The sides that show, from one end of the tape to the other.
@@ -74,9 +74,9 @@ test "drawing on doesn't move the tape that's well behind the pen" (points: [(u8
 test "nor does it on a curving stroke, with tape of any width" (seed: u64) {
   poster = scribbled_poster(seed)
   stroke = poster.strokes[0]
-  whole = strip_along(stroke, poster.tape_width)
+  whole = Strip { stroke }.slices(poster.tape_width)
   for drawn in 2..stroke.size by 7 {
-    early = strip_along(stroke[..drawn], poster.tape_width)
+    early = Strip { stroke: stroke[..drawn] }.slices(poster.tape_width)
     settled = max(early.size - 80, 0)
     expect early[..settled] == whole[..settled]
   }

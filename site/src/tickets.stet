@@ -3,7 +3,7 @@
 import ./direction { small_print_direction }
 import ./layout { Layout, Printed, follow_tape, slices_per_column }
 import ./lettering { Baseline, Glyph, baseline_of }
-import ./paper { line_along, path }
+import ./paper { line_along, svg_path }
 import ./room { ink_share }
 import ./tape { Slice }
 
@@ -99,14 +99,14 @@ fn lines_of(printed: [Printed]) -> List<List<Printed>> {
 }
 
 pub fn Ticket.perforation(self, tape: [Slice]) -> Text {
-  path([tape[@start].from.at(ink_share), tape[@start].from.at(-ink_share)])
+  svg_path([tape[@start].from.at(ink_share), tape[@start].from.at(-ink_share)])
 }
 
 pub fn Ticket.tag(self, tape: [Slice]) -> Text {
   // Each corner is a number of slices from the first letter, and a share of the way to the edge.
   corners = [(-9.4, 0.4), (-3.2, 0.4), (-1.4, 0.0), (-3.2, -0.4), (-9.4, -0.4)]
   baseline = baseline_of(@words[0])
-  path(corners.map(((along, share)) => baseline.rib(tape, along).at(share))) + "Z"
+  svg_path(corners.map(((along, share)) => baseline.rib(tape, along).at(share))) + "Z"
 }
 
 // A number is always upright, or 06 could be read as 90.
@@ -148,7 +148,7 @@ pub fn Ticket.barcode(self, tape: [Slice]) -> Text {
   while at < F64(barcode_slices - 1) {
     thickness = 0.2 * F64(1 + bar * bar % 7 % 3)
     (near, far) = (baseline.rib(tape, at), baseline.rib(tape, at + thickness))
-    bars.add(path([near.at(-0.56), far.at(-0.56), far.at(-0.77), near.at(-0.77)]) + "Z")
+    bars.add(svg_path([near.at(-0.56), far.at(-0.56), far.at(-0.77), near.at(-0.77)]) + "Z")
     at += thickness + 0.22 * F64(1 + bar % 5 % 2)
     bar += 1
   }
@@ -184,7 +184,7 @@ fn is_only_a_space(gap: [Slice]) -> Bool {
 }
 
 fn inked_band(slices: [Slice]) -> Text {
-  path(line_along(slices, ink_share) + line_along(slices, -ink_share).reversed()) + "Z"
+  svg_path(line_along(slices, ink_share) + line_along(slices, -ink_share).reversed()) + "Z"
 }
 
 // Small print is lined up with the first letter. On a short turned ticket it would then run over

@@ -4,10 +4,10 @@ import ./arrange
 import ./bend
 import ./commands
 import ./geometry { Vector }
-import ./path { Path }
 import ./pen
 import ./picking
 import ./replay
+import ./ruler { Ruler }
 import ./selection { Drag }
 import ./studio
 
@@ -57,9 +57,9 @@ pub fn press(event: PointerEvent) {
   pick = picking.topmost(strips, from) else return select(none)
   select(pick.strip)
 
-  // A strip may cross itself, so only the part of its path that's under this slice is searched.
+  // A strip may cross itself, so only the part of its stroke that's under this slice is searched.
   (start, end) = strips[pick.strip][pick.slice].span
-  along = Path(studio.poster.strokes[pick.strip]).nearest(from, start, end)
+  along = Ruler(studio.poster.strokes[pick.strip]).nearest(from, start, end)
   selection.set_drag(Drag { pointer: event.id, from, along })
 }
 
@@ -68,17 +68,17 @@ pub fn move(event: PointerEvent) {
   (place, drag) = held_by(event) else return
   pull = position_of(event) - drag.from
   pixels = pull.length() * event.width / F64(studio.poster.shape.width)
-  if drag.path is none and pixels < if event.touch { finger_slack } else { mouse_slack } { return }
+  if drag.stroke is none and pixels < if event.touch { finger_slack } else { mouse_slack } { return }
 
   (dx, dy) = (pull.x.round().to_int_clamped(), pull.y.round().to_int_clamped())
-  stroke = studio.poster.strokes[place]
-  path = match @tool {
-    :move => arrange.moved(stroke, studio.poster.shape, dx, dy)
-    :bend => bend.bent(studio.poster, stroke, drag.along, Vector { x: F64(dx), y: F64(dy) })
+  held = studio.poster.strokes[place]
+  stroke = match @tool {
+    :move => arrange.moved(held, studio.poster.shape, dx, dy)
+    :bend => bend.bent(studio.poster, held, drag.along, Vector { x: F64(dx), y: F64(dy) })
     :draw | :cut => return
   }
 
-  selection.set_drag(Drag { ..drag, path })
+  selection.set_drag(Drag { ..drag, stroke })
 }
 
 pub fn lift(event: PointerEvent) {
@@ -107,7 +107,7 @@ pub fn finish(event: PointerEvent) {
   if @tool == :draw { return pen.lift(event) }
   (place, drag) = held_by(event) else return
   selection.drop_drag()
-  if drag.path is some(path) { commands.replace_strip(place, [path]) }
+  if drag.stroke is some(stroke) { commands.replace_strip(place, [stroke]) }
 }
 
 fn held_by(event: PointerEvent) -> (Int, Drag)? {

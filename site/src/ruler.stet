@@ -3,9 +3,9 @@ import ./geometry { Vector }
 import ./poster { Point }
 
 // `distances` has how far along each point is.
-pub type Path { points: List<Vector>, pub readonly distances: List<F64> }
+pub type Ruler { points: List<Vector>, pub readonly distances: List<F64> }
 
-pub fn Path.new(stroke: [Point]) -> Path {
+pub fn Ruler.new(stroke: [Point]) -> Ruler {
   require stroke.size >= 2
 
   points = stroke.map(point => point.vector())
@@ -14,24 +14,24 @@ pub fn Path.new(stroke: [Point]) -> Path {
     distances.push(distances[i - 1] + (points[i] - points[i - 1]).length())
   }
 
-  Path { points, distances }
+  Ruler { points, distances }
 }
 
-pub fn Path.length(self) -> F64 { @distances[@distances.size - 1] }
+pub fn Ruler.length(self) -> F64 { @distances[@distances.size - 1] }
 
 // The index of the point that ends the segment which this place is on.
-pub fn Path.next_point(self, along: F64) -> Int {
+pub fn Ruler.next_point(self, along: F64) -> Int {
   @distances.partition_point(it => it <= along).clamp(1, @distances.size - 1)
 }
 
-pub fn Path.at(self, along: F64) -> Vector {
+pub fn Ruler.at(self, along: F64) -> Vector {
   next = @next_point(along)
   heading = (@points[next] - @points[next - 1]).unit()
   @points[next - 1] + heading * (along - @distances[next - 1])
 }
 
 // The place from `from` to `to` that's nearest to a position.
-pub fn Path.nearest(self, position: Vector, from: F64, to: F64) -> F64 {
+pub fn Ruler.nearest(self, position: Vector, from: F64, to: F64) -> F64 {
   var best = to
   for next in @next_point(from)..=@next_point(to) {
     (start, end) = (@distances[next - 1], @distances[next])

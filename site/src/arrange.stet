@@ -30,26 +30,6 @@ pub fn swapped(strips: [Strip], place: Int, other: Int) -> List<Strip> {
   order
 }
 
-// Tucks a strip, or brings it back up if it's tucked.
-pub fn tuck_switched(poster: Poster, place: Int) -> Poster {
-  require 0 <= place < poster.strokes.size
-  claim every i, strip in result.strips() {
-    strip.is_tucked == (poster.strips()[i].is_tucked != (i == place))
-  }
-
-  // Nothing else changes, so every strip keeps its stroke and its place in the reading order.
-  claim identical(result, Poster { ..poster, tucked: result.tucked })
-
-  var tucked = poster.tucked
-  if not tucked.swap_remove(place) { tucked.add(place) }
-  Poster { ..poster, tucked }
-}
-
-pub proof fn switching_twice_gives_back_the_poster(poster: Poster, place: Int) {
-  require 0 <= place < poster.strokes.size
-  claim tuck_switched(tuck_switched(poster, place), place) == poster
-}
-
 // Whether a stroke could be drawn through this coordinate, on a sheet that has a side of this size.
 spec fn is_drawable(at: Int, side: Int) -> Bool { -120 <= at <= side + 120 }
 

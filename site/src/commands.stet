@@ -1,7 +1,7 @@
 // Each way that a control changes the poster, apart from typing.
 import ./arrange
 import ./patterns { Pattern }
-import ./poster { Poster, Shape, Strip, Stroke, TapeWidth, untucked }
+import ./poster { Poster, Shape, Strip, Stroke, TapeWidth, tuck_switched, untucked }
 import ./samples { Sample }
 import ./selection
 import ./studio
@@ -11,7 +11,7 @@ pub fn use_sample(sample: Sample) {
   studio.change_to(Poster { ..studio.poster, text: sample.text })
 }
 
-pub fn add_stroke(stroke: Stroke) { set_strips(studio.poster.strips() + untucked([stroke])) }
+pub fn add_stroke(stroke: Stroke) { set_strips(studio.strips + untucked([stroke])) }
 
 pub fn clear_tape() {
   selection.clear()
@@ -25,19 +25,19 @@ pub fn use_pattern(pattern: Pattern) {
 
 pub fn reverse_strip() {
   place = selection.strip else return
-  replace_strip(place, [studio.poster.strokes[place].reversed()])
+  replace_strip(place, [studio.strips[place].stroke.reversed()])
 }
 
 pub fn nudge_strip(dx: Int, dy: Int) {
   place = selection.strip else return
-  stroke = arrange.moved(studio.poster.strokes[place], studio.poster.shape, dx, dy)
-  strips = arrange.replaced(studio.poster.strips(), place, [stroke])
+  stroke = arrange.moved(studio.strips[place].stroke, studio.poster.shape, dx, dy)
+  strips = arrange.replaced(studio.strips, place, [stroke])
   studio.change_to(studio.poster.with_strips(strips), part_of: :nudging)
 }
 
 pub fn switch_tuck() {
   place = selection.strip else return
-  studio.change_to(arrange.tuck_switched(studio.poster, place))
+  studio.change_to(tuck_switched(studio.poster, place))
 }
 
 pub fn remove_strip() {
@@ -49,12 +49,12 @@ pub fn remove_strip() {
 // Swaps the selected strip with the one that's `step` later, and keeps it selected.
 pub fn reorder_strip(step: Int) {
   place = selection.strip else return
-  set_strips(arrange.swapped(studio.poster.strips(), place, place + step))
+  set_strips(arrange.swapped(studio.strips, place, place + step))
   selection.set(place + step)
 }
 
 pub fn replace_strip(place: Int, pieces: [Stroke]) {
-  set_strips(arrange.replaced(studio.poster.strips(), place, pieces))
+  set_strips(arrange.replaced(studio.strips, place, pieces))
 }
 
 fn set_strips(strips: [Strip]) { studio.change_to(studio.poster.with_strips(strips)) }

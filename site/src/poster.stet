@@ -43,7 +43,8 @@ pub const widest_tape = 96
 pub type TapeWidth = Int where narrowest_tape <= it <= widest_tape
 
 // `tucked` has the places in `strokes` of the tucked strips. It's a field of its own so that older
-// posters still open, and an older page can still open these.
+// posters still open, and an older page can still open these. Those two fields are the saved form,
+// which only this file works with. The others go through `strips` and `with_strips`.
 pub data Poster {
   text: Text = "",
   strokes: List<Stroke> = [],
@@ -76,6 +77,26 @@ pub fn Poster.with_strips(self, strips: [Strip]) -> Poster {
   }
 
   Poster { ..self, strokes: strips.map(strip => strip.stroke), tucked }
+}
+
+// Tucks a strip, or brings it back up if it's tucked.
+pub fn tuck_switched(poster: Poster, place: Int) -> Poster {
+  require 0 <= place < poster.strokes.size
+  claim every i, strip in result.strips() {
+    strip.is_tucked == (poster.strips()[i].is_tucked != (i == place))
+  }
+
+  // Nothing else changes, so every strip keeps its stroke and its place in the reading order.
+  claim identical(result, Poster { ..poster, tucked: result.tucked })
+
+  var tucked = poster.tucked
+  if not tucked.swap_remove(place) { tucked.add(place) }
+  Poster { ..poster, tucked }
+}
+
+pub proof fn switching_twice_gives_back_the_poster(poster: Poster, place: Int) {
+  require 0 <= place < poster.strokes.size
+  claim tuck_switched(tuck_switched(poster, place), place) == poster
 }
 
 pub fn Poster.sheet(self) -> Bounds {

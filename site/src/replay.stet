@@ -7,7 +7,7 @@ const milliseconds = 3500.0
 
 var share_shown = 1.0
 
-pub live strips = first_part(studio.poster.strips(), @share_shown)
+pub live strips = first_part(studio.strips, @share_shown)
 
 pub action play() {
   restart if running

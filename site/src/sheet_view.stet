@@ -38,7 +38,7 @@ pub view Sheet() {
     if replay.play.running or studio.poster.is_worth_laying(pen.stroke) { <Printer/> }
   </svg>
   if tools.tool != :draw { <Aids sheet={@sheet}/> }
-  if scene.tape.is_empty() and studio.poster.strokes.is_empty() {
+  if scene.tape.is_empty() and studio.strips.is_empty() {
     <p class="invitation">
       if tools.tool == :draw {
         "Drag here to pull out some tape"

@@ -3,7 +3,7 @@
 import storage
 import extra/undo { History }
 import ./patterns { Pattern }
-import ./poster { Poster, Shape }
+import ./poster { Poster, Shape, untucked }
 import ./samples { Sample }
 import ./selection
 
@@ -13,9 +13,10 @@ pub type Burst = typing | sliding | nudging
 var opening = opening_poster()
 live saved = storage.slot("poster", @opening, on.outside_change: forget_history())
 pub live poster = @saved.value
+pub live strips = @poster.strips()
 
 // Whether there's a selected strip, and it's tucked.
-pub live is_selected_tucked = selection.strip is some(place) and @poster.tucked.has(place)
+pub live is_selected_tucked = selection.strip is some(place) and @strips.get(place)?.is_tucked == true
 
 var history = History<Poster>.new(max_steps: 200)
 var burst: Burst? = none
@@ -25,14 +26,15 @@ pub live can_step_forward = @history.can_redo()
 fn opening_poster() -> Poster {
   (width, height) = Window.size()
   (shape, tape_width) = if width < height { (Shape.tall, 52) } else { (Shape.wide, 60) }
-  Poster { text: Sample.lunch.text, strokes: Pattern.tangle.strokes(shape), shape, tape_width }
+  tangle = untucked(Pattern.tangle.strokes(shape))
+  Poster { text: Sample.lunch.text, shape, tape_width }.with_strips(tangle)
 }
 
 pub fn change_to(changed: Poster, part_of: Burst? = none) {
   if changed == @poster { return }
 
   // A drag is worked out from the tape as it was when it was pressed.
-  if changed.strips() != @poster.strips() or changed.tape_width != @poster.tape_width {
+  if changed.strips() != @strips or changed.tape_width != @poster.tape_width {
     selection.drop_drag()
   }
 

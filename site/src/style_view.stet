@@ -57,7 +57,7 @@ view WidthControls() {
     <button
       class="small"
       data-tip="Choose the widest tape that holds every word"
-      disabled={studio.poster.strokes.is_empty() or studio.poster.text.is_blank()}
+      disabled={studio.strips.is_empty() or studio.poster.text.is_blank()}
       on.click={fit_words()}
     >
       "Fit words"

@@ -15,7 +15,7 @@ fn draw(pattern: Pattern) {
 
 pub view Toolbar() {
   <div class="toolbar">
-    <button disabled={studio.poster.strokes.is_empty()} on.click={commands.clear_tape()}>
+    <button disabled={studio.strips.is_empty()} on.click={commands.clear_tape()}>
       <Icon name={icons.eraser}/>"Clear tape"
     </button>
     <Menu>
@@ -24,7 +24,7 @@ pub view Toolbar() {
         <MenuItem on.click={draw(pattern)}>{pattern.label}</MenuItem>
       }
     </Menu>
-    <button class="ghost" disabled={studio.poster.strokes.is_empty()} on.click={replay.play()}>
+    <button class="ghost" disabled={studio.strips.is_empty()} on.click={replay.play()}>
       <Icon name={icons.play}/>"Replay"
     </button>
     <button class="ghost" disabled={not undo.can_undo} on.click={undo.press_button(:undo)}>

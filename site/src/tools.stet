@@ -40,7 +40,7 @@ fn select(place: Int?) {
 // Goes round from the last strip to the first, and back.
 pub fn select_neighbor(is_next: Bool) {
   replay.finish()
-  count = studio.poster.strokes.size
+  count = studio.strips.size
   place = if is_next { (selection.strip else -1) + 1 } else { (selection.strip else count) - 1 }
   select(place.floor_mod(count))
 }
@@ -52,14 +52,14 @@ pub fn press(event: PointerEvent) {
   if event.button != 0 or (selection.drag?.pointer else event.id) != event.id { return }
 
   replay.finish()
-  strips = studio.poster.strips().map(strip => strip.slices(studio.poster.tape_width))
+  laid = studio.strips.map(strip => strip.slices(studio.poster.tape_width))
   from = position_of(event)
-  pick = picking.topmost(strips, from) else return select(none)
+  pick = picking.topmost(laid, from) else return select(none)
   select(pick.strip)
 
   // A strip may cross itself, so only the part of its stroke that's under this slice is searched.
-  (start, end) = strips[pick.strip][pick.slice].span
-  along = Ruler(studio.poster.strokes[pick.strip]).nearest(from, start, end)
+  (start, end) = laid[pick.strip][pick.slice].span
+  along = Ruler(studio.strips[pick.strip].stroke).nearest(from, start, end)
   selection.set_drag(Drag { pointer: event.id, from, along })
 }
 
@@ -71,7 +71,7 @@ pub fn move(event: PointerEvent) {
   if drag.stroke is none and pixels < if event.touch { finger_slack } else { mouse_slack } { return }
 
   (dx, dy) = (pull.x.round().to_int_clamped(), pull.y.round().to_int_clamped())
-  held = studio.poster.strokes[place]
+  held = studio.strips[place].stroke
   stroke = match @tool {
     :move => arrange.moved(held, studio.poster.shape, dx, dy)
     :bend => bend.bent(studio.poster, held, drag.along, Vector { x: F64(dx), y: F64(dy) })
@@ -91,7 +91,7 @@ pub fn lift(event: PointerEvent) {
 }
 
 fn cut(place: Int, along: F64) {
-  (first, second) = arrange.torn(studio.poster, studio.poster.strokes[place], along) else {
+  (first, second) = arrange.torn(studio.poster, studio.strips[place].stroke, along) else {
     toasts.show(
       "That would leave a piece that's too short. Cut further from the end.",
       kind: :warning,

@@ -27,7 +27,7 @@ pub view Tools() {
 }
 
 view StripChooser() {
-  live count = studio.poster.strokes.size
+  live count = studio.strips.size
   live is_idle = tools.tool == :draw or @count == 0
 
   <div class="strip-chooser" role="group" aria-label="Selected strip">
@@ -75,7 +75,7 @@ view StripButtons() {
     </button>
     <button
       class="ghost"
-      disabled={@is_idle or selection.strip == studio.poster.strokes.size - 1}
+      disabled={@is_idle or selection.strip == studio.strips.size - 1}
       on.click={commands.reorder_strip(1)}
     >
       <Icon name={icons.arrow_up_to_line}/>"Later"

@@ -1,7 +1,10 @@
 import test_tabs { BrowserTab, css }
 import ./eye { is_within, paper_in }
 import ./geometry { Vector }
-import ./gestures { click_at, download, draw, first_letter, open_saved, open_two_strips, open_with, queued, saved_poster, selected, start_drawing, strip_a, strip_b, strokes_of, svg_of, words_where }
+import ./gestures {
+  click_at, download, draw, first_letter, open_saved, open_two_strips, open_with, queued,
+  saved_poster, selected, start_drawing, strip_a, strip_b, strokes_of, svg_of, words_where,
+}
 
 with test_tabs
 

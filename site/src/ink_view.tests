@@ -1,6 +1,8 @@
 import test_tabs { BrowserTab, css }
 import unicode
-import ./gestures { download, draw, first_letter, open_saved, open_still, open_with, queued, saved_poster, svg_of }
+import ./gestures {
+  download, draw, first_letter, open_saved, open_still, open_with, queued, saved_poster, svg_of,
+}
 import ./letters { columns_of }
 
 with test_tabs

@@ -3,7 +3,7 @@ import ./geometry { Vector }
 import ./tape { Rib, Slice, curl_edge, curl_slices }
 
 // The tape is painted a piece at a time. A piece is too short to loop over itself, so painting them
-// in order, the tucked ones first, puts the same paper on top that room.stet assumes.
+// from the bottom up puts the right paper on top.
 const longest_piece = 28
 
 // A piece casts the shadow for a few slices ahead of itself. If the next piece cast that, it would
@@ -14,6 +14,10 @@ const teeth = 7
 
 // `ticket` counts the tickets that have started by this piece.
 pub data Piece { key start: Int, ticket: Int, slices: List<Slice>, casting: List<Slice> }
+
+fn Piece.lies_over(self, other: Piece) -> Bool {
+  @slices[0].lies_over(other.slices[0], is_later: @start > other.start)
+}
 
 pub fn pieces(tape: [Slice], ticket_starts: [Int]) -> List<Piece> {
   var found = List<Piece>()
@@ -29,7 +33,7 @@ pub fn pieces(tape: [Slice], ticket_starts: [Int]) -> List<Piece> {
     }
   }
 
-  found.sort_by(piece => not piece.slices[0].is_tucked)
+  found.sort_with((lower, upper) => upper.lies_over(lower))
   found
 }
 
@@ -63,7 +67,8 @@ pub fn outline(slices: [Slice]) -> Text {
 pub fn curl_face(slices: [Slice]) -> Text {
   ribs = ribs_of(slices)
   raised_edge = List.filled_by(ribs.size, step => ribs[step].at(curl_edge(step)))
-  svg_path(line_along(slices, 1.0) + far_end(slices[slices.size - 1]) + raised_edge.reversed()) + "Z"
+  svg_path(line_along(slices, 1.0) + far_end(slices[slices.size - 1]) + raised_edge.reversed())
+    + "Z"
 }
 
 // At a seam, a piece reaches under the next, or a hairline would show between them.

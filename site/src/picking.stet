@@ -43,16 +43,41 @@ pub fn topmost(strips: [List<Slice>], point: Vector) -> Pick? {
     }
   }
 
-  last_under(strips, point, is_tucked: false) else last_under(strips, point, is_tucked: true)
-}
-
-fn last_under(strips: [List<Slice>], point: Vector, is_tucked: Bool) -> Pick? {
+  // The search goes from the last slice to the first, so none is later than the top one so far.
+  var top: Pick? = none
   for strip, slices in reverse strips {
-    if slices.find_last_where(it => it.is_tucked == is_tucked and is_under(it, point))
-        is some(slice) {
-      return Pick { strip, slice }
+    invariant is_top_so_far(top, strips, point, (strip, 0))
+
+    for at, slice in reverse slices {
+      invariant is_top_so_far(top, strips, point, (strip, at))
+
+      if top is some(pick)
+          and not slice.lies_over(strips[pick.strip][pick.slice], is_later: false) {
+        continue
+      }
+
+      if is_under(slice, point) {
+        top = Pick { strip, slice: at }
+        if not slice.may_lie_under_earlier() { return top }
+      }
     }
   }
 
-  none
+  top
+}
+
+// From one strip's slice on, all the paper at the point is tucked, and `top` is the last of it.
+spec fn is_top_so_far(top: Pick?, strips: [List<Slice>], point: Vector, from: (Int, Int)) -> Bool {
+  if top is some(pick) {
+    is_there = is_under(strips[pick.strip][pick.slice], point)
+    if not is_there or (pick.strip, pick.slice) < from { return false }
+  }
+
+  every strip, slices in strips {
+    every at, other in slices {
+      if (strip, at) >= from and is_under(other, point) {
+        other.is_tucked and top is some(last) and (strip, at) <= (last.strip, last.slice)
+      }
+    }
+  }
 }

@@ -1,6 +1,9 @@
 import random
 import test_tabs { BoundingBox, BrowserTab, css }
-import ./gestures { draw, open_two_strips, open_with, order, printed, queued, saved_poster, selected, start_drawing, strokes_of, svg_of }
+import ./gestures {
+  draw, open_two_strips, open_with, order, printed, queued, saved_poster, selected, start_drawing,
+  strokes_of, svg_of,
+}
 
 with test_tabs
 

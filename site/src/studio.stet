@@ -16,7 +16,8 @@ pub live poster = @saved.value
 pub live strips = @poster.strips()
 
 // Whether there's a selected strip, and it's tucked.
-pub live is_selected_tucked = selection.strip is some(place) and @strips.get(place)?.is_tucked == true
+pub live is_selected_tucked =
+  selection.strip is some(place) and @strips.get(place)?.is_tucked == true
 
 var history = History<Poster>.new(max_steps: 200)
 var burst: Burst? = none

@@ -1,6 +1,8 @@
 import random
 import test_tabs
-import ./gestures { draw, first_letter, open_still, open_with, printed, saved_poster, start_drawing }
+import ./gestures {
+  draw, first_letter, open_still, open_with, printed, saved_poster, start_drawing,
+}
 
 with test_tabs
 

@@ -1,4 +1,4 @@
-// Lays paper along a stroke, as a row of thin slices. A later slice lies on top of an earlier one.
+// Lays paper along a stroke, as a row of thin slices.
 import math { pi }
 import ./geometry { Vector }
 import ./route
@@ -26,8 +26,7 @@ pub type Side = face | back | curl(Int)
 // How a slice meets the one beside it.
 pub type Joint = flat | crease | tear
 
-// `span` is how far along its stroke the slice starts and ends. A tucked slice lies under every one
-// that isn't tucked, even an earlier one.
+// `span` is how far along its stroke the slice starts and ends.
 pub data Slice {
   from: Rib,
   to: Rib,
@@ -37,6 +36,19 @@ pub data Slice {
   span: (F64, F64) = (0.0, 0.0),
   is_tucked: Bool = false,
 }
+
+// Which paper is on top, for the words, for a press and for painting. Tucked paper lies under all
+// that isn't, and otherwise the later lies over the earlier.
+pub fn Slice.lies_over(self, other: Slice, is_later: Bool) -> Bool {
+  match (@is_tucked, other.is_tucked) {
+    (false, true) => true
+    (true, false) => false
+    else => is_later
+  }
+}
+
+// If not, a search for the paper over this slice can leave out all that's earlier.
+pub fn Slice.may_lie_under_earlier(self) -> Bool { @is_tucked }
 
 pub fn slice_length(width: F64) -> F64 { width / F64(route.steps_per_width) }
 

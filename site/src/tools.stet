@@ -68,7 +68,9 @@ pub fn move(event: PointerEvent) {
   (place, drag) = held_by(event) else return
   pull = position_of(event) - drag.from
   pixels = pull.length() * event.width / F64(studio.poster.shape.width)
-  if drag.stroke is none and pixels < if event.touch { finger_slack } else { mouse_slack } { return }
+  if drag.stroke is none and pixels < if event.touch { finger_slack } else { mouse_slack } {
+    return
+  }
 
   (dx, dy) = (pull.x.round().to_int_clamped(), pull.y.round().to_int_clamped())
   held = studio.strips[place].stroke

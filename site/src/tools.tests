@@ -1,5 +1,9 @@
 import test_tabs { css }
-import ./gestures { click_at, download, draw, first_letter, open_still, open_two_strips, open_with, order, point_at, printed, queued, saved_poster, selected, start_drawing, strip_a, strip_b, strokes_of, svg_of, words_where }
+import ./gestures {
+  click_at, download, draw, first_letter, open_still, open_two_strips, open_with, order, point_at,
+  printed, queued, saved_poster, selected, start_drawing, strip_a, strip_b, strokes_of, svg_of,
+  words_where,
+}
 
 with test_tabs
 

@@ -1,7 +1,9 @@
 import json
 import random
 import test_tabs { BrowserTab, css }
-import ./gestures { draw, open_still, open_two_strips, open_with, printed, queued, saved_poster, selected }
+import ./gestures {
+  draw, open_still, open_two_strips, open_with, printed, queued, saved_poster, selected,
+}
 import ./letters { letters_of }
 import ./poster { Poster }
 import ./samples { Sample }

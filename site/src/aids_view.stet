@@ -1,5 +1,6 @@
 // The aids to rearranging. They're a picture of their own, over the poster's, so a download can't
 // have them.
+import ./marks { inked_area }
 import ./paper
 import ./poster { Point, Strip }
 import ./quad { Bounds }
@@ -36,7 +37,7 @@ view Outline(strip: Strip, sheet: Bounds) {
   <mask id="unprinted" maskUnits="userSpaceOnUse">
     <rect width={sheet.right} height={sheet.bottom} fill="#fff"/>
     for ticket in scene.printout.tickets {
-      <path d={ticket.inked_area(scene.tape, studio.poster.has_small_print)} fill="#000"/>
+      <path d={inked_area(ticket, scene.tape, studio.poster.has_small_print)} fill="#000"/>
     }
   </mask>
   <g class="outline" mask="url(#unprinted)"><path d={@edges}/><path d={@edges}/></g>

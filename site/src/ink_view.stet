@@ -1,6 +1,8 @@
 // Paints what's printed on the paper.
 import ./lettering { Glyph }
+import ./marks { label, perforation, tag }
 import ./scene
+import ./small_print { barcode, heading_glyphs }
 import ./studio
 import ./themes { Theme }
 import ./tickets { Ticket }
@@ -36,20 +38,20 @@ view Glyphs(glyphs: [Glyph]) {
 view Stub(ticket: Ticket, theme: Theme) {
   <g class="stub" fill={theme.stock_of(ticket.number).face} font-size="0.62em">
     <path
-      d={ticket.perforation(scene.tape)}
+      d={perforation(ticket, scene.tape)}
       stroke={theme.ink}
       stroke-width="1.4"
       stroke-opacity="0.6"
       stroke-dasharray="3 3"
     />
-    <path d={ticket.tag(scene.tape)} fill={theme.accent}/>
-    <Glyphs glyphs={[ticket.label(scene.tape)]}/>
+    <path d={tag(ticket, scene.tape)} fill={theme.accent}/>
+    <Glyphs glyphs={[label(ticket, scene.tape)]}/>
   </g>
 }
 
 view SmallPrint(ticket: Ticket) {
   <g class="small-print" font-size="0.31em" fill-opacity="0.62">
-    <Glyphs glyphs={ticket.heading_glyphs(scene.tape)}/>
-    <path d={ticket.barcode(scene.tape)}/>
+    <Glyphs glyphs={heading_glyphs(ticket, scene.tape)}/>
+    <path d={barcode(ticket, scene.tape)}/>
   </g>
 }

@@ -2,7 +2,9 @@ import ./eye { corners_in, is_filled, top_at }
 import ./geometry { Vector }
 import ./lettering { Glyph }
 import ./letters { letters_of }
+import ./marks { inked_area, label, tag }
 import ./poster { Poster, tape_along }
+import ./small_print { barcode, heading_glyphs }
 import ./strokes { scribbled_poster }
 
 // The tickets are long and short, and read either way.
@@ -21,8 +23,8 @@ test "a ticket's tag and small print are on its own paper, face up and in plain 
   tickets = printout_of(poster, each(false, true)).tickets
   for i, ticket in tickets {
     end = tickets.get(i + 1)?.start else tape.size
-    letters = ticket.heading_glyphs(tape) + [ticket.label(tape)]
-    shapes = corners_in(ticket.tag(tape)) + corners_in(ticket.barcode(tape))
+    letters = heading_glyphs(ticket, tape) + [label(ticket, tape)]
+    shapes = corners_in(tag(ticket, tape)) + corners_in(barcode(ticket, tape))
     for mark in shapes + letters.map(it => it.middle) {
       top = top_at(mark, tape) else -1
       expect ticket.start <= top < end and tape[top].side == :face
@@ -55,9 +57,9 @@ test "small print faces as most of its ticket's letters do, with the heading on 
     // In a tie, it faces as English does.
     is_toward_left = if lead == 0 { not ticket.words[0].is_turned } else { lead > 0 }
     top = if is_toward_left { 1 } else { -1 }
-    heading = ticket.heading_glyphs(tape)
+    heading = heading_glyphs(ticket, tape)
     expect heading.all(it => edge_faced(it, tape) == top and edge_beside(it.middle, tape) == top)
-    expect corners_in(ticket.barcode(tape)).all(it => edge_beside(it, tape) == -top)
+    expect corners_in(barcode(ticket, tape)).all(it => edge_beside(it, tape) == -top)
   }
 }
 
@@ -67,9 +69,9 @@ test "all that a ticket prints is within its inked area" (seed: u64) {
   poster = scribbled_poster(seed)
   tape = tape_along(poster.strips(), poster.tape_width)
   for ticket in printout_of(poster, each(false, true)).tickets {
-    area = ticket.inked_area(tape, true)
-    letters = ticket.words.flat_map(it => glyphs(it, tape)) + ticket.heading_glyphs(tape)
-    shapes = corners_in(ticket.tag(tape)) + corners_in(ticket.barcode(tape))
+    area = inked_area(ticket, tape, true)
+    letters = ticket.words.flat_map(it => glyphs(it, tape)) + heading_glyphs(ticket, tape)
+    shapes = corners_in(tag(ticket, tape)) + corners_in(barcode(ticket, tape))
     expect (shapes + letters.map(it => it.middle)).filter(it => not is_filled(it, area)) == []
   }
 }

@@ -3,6 +3,7 @@ import ./geometry { Vector }
 import ./letters { letters_of }
 import ./poster { Poster }
 import ./printout { print }
+import ./small_print { barcode, heading_glyphs }
 import ./strokes { arc, through }
 import ./tape { lay }
 import ./words { split }
@@ -74,12 +75,12 @@ test "a turned ticket keeps its small print, upright and on its paper, however s
   (ticket, tape) = (upright_tickets(text, [stroke])[0], lay(stroke, 60.0))
   expect ticket.words[0].is_turned
 
-  heading = ticket.heading_glyphs(tape).sorted_by(it => it.middle.x.to_int_clamped())
+  heading = heading_glyphs(ticket, tape).sorted_by(it => it.middle.x.to_int_clamped())
   expect heading.map(it => it.letter).join("") == "TABLE 8 * DINE IN * 12:03"
   expect heading.all(it => it.transform().ends_with(" 280.8) rotate(0.0)"))
   expect heading.all(it => 112.0 < it.middle.x < 888.0)
 
-  bars = corners_in(ticket.barcode(tape))
+  bars = corners_in(barcode(ticket, tape))
   expect not bars.is_empty() and bars.all(it => it.y > 312.0 and 109.0 < it.x < 891.0)
 }
 
@@ -87,6 +88,6 @@ test "a turned ticket's small print stays off the next ticket's paper" {
   tickets = upright_tickets("{"o".repeat(each(1..12))}\ntea", [leftward])
   tape = lay(leftward, 60.0)
   marks =
-    tickets[0].heading_glyphs(tape).map(it => it.middle) + corners_in(tickets[0].barcode(tape))
+    heading_glyphs(tickets[0], tape).map(it => it.middle) + corners_in(barcode(tickets[0], tape))
   expect marks.all(it => tape[tickets[1].start].from.left.x < it.x < 891.0)
 }

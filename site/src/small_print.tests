@@ -1,17 +1,17 @@
-import ./eye { is_filled }
 import ./layout { compose }
 import ./letters { letters_of }
 import ./poster { Poster }
 import ./quad { Bounds }
 import ./strokes { through }
 import ./tape { lay }
+import ./tickets { tickets_of }
 import ./words { split }
 
 const sheet = Bounds { left: 0, top: 0, right: 1000, bottom: 800 }
 
 fn headings(text: Str, strokes: [List<(Int, Int)>]) -> List<Text> {
   tape = strokes.flat_map(corners => lay(through(corners), 60.0))
-  tickets_of(compose(split(letters_of(text)), tape, sheet)).map(ticket => ticket.heading())
+  tickets_of(compose(split(letters_of(text)), tape, sheet)).map(ticket => heading(ticket))
 }
 
 test "a heading stops short of the next ticket" {
@@ -22,7 +22,7 @@ test "a heading stops short of the next ticket" {
 test "each heading has its own table and time, and the remarks go round after five tickets" {
   tape = lay(through([(50, 100), (1150, 100)]), 60.0)
   layout = compose(split(letters_of("noodles\n".repeat(6))), tape, Poster {}.sheet())
-  expect tickets_of(layout)[3..].map(ticket => ticket.heading())
+  expect tickets_of(layout)[3..].map(ticket => heading(ticket))
     == ["TABLE 10 * ON THE FLY", "TABLE 17 * ALL DAY", "TABLE 5 * DINE IN * 12:18"]
 }
 
@@ -35,21 +35,6 @@ test "a heading stops short of paper that's covered" {
 test "the heading runs above the words, and the barcode below them" {
   tape = lay(through([(100, 100), (900, 100)]), 60.0)
   ticket = tickets_of(compose(split(letters_of("pie")), tape, sheet))[0]
-  expect ticket.heading_glyphs(tape)[0].transform() == "translate(167.5 80.8) rotate(0.0)"
-  expect ticket.barcode(tape).starts_with("M165.0,116.8 167.0,116.8 167.0,123.1 165.0,123.1Z")
-}
-
-test "the inked area takes in the spaces, but not blank paper or the way to the next strip" {
-  tape = lay(through([(100, 100), (251, 100)]), 60.0) + lay(through([(100, 300), (900, 300)]), 60.0)
-  ticket = tickets_of(compose(split(letters_of("a tea to go")), tape, sheet))[0]
-  points = through([(110, 100), (186, 100), (186, 128), (175, 200), (150, 300), (200, 300)])
-  expect points.map(it => is_filled(it, ticket.inked_area(tape, true)))
-    == [true, true, false, false, true, false]
-}
-
-test "the inked area leaves out small print that's turned off" {
-  tape = lay(through([(100, 100), (900, 100)]), 60.0)
-  ticket = tickets_of(compose(split(letters_of("pie")), tape, sheet))[0]
-  is_on = each(false, true)
-  expect is_filled(through([(270, 81)])[0], ticket.inked_area(tape, is_on)) == is_on
+  expect heading_glyphs(ticket, tape)[0].transform() == "translate(167.5 80.8) rotate(0.0)"
+  expect barcode(ticket, tape).starts_with("M165.0,116.8 167.0,116.8 167.0,123.1 165.0,123.1Z")
 }

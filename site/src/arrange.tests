@@ -3,11 +3,9 @@ import ./bend { bent }
 import ./eye { distance_to, length_of, top_at }
 import ./geometry { Vector }
 import ./lettering { glyphs }
-import ./letters { letters_of }
-import ./poster { tape_along }
-import ./printout { print }
+import ./poster
+import ./printing { printout_of, tape_of, words_of }
 import ./strokes { scribbled_poster, stroke_through }
-import ./words { split }
 
 test "a moved stroke stops whole at each limit, and slides along it" {
   stroke = stroke_through([(100, 200), (700, 300)])
@@ -87,10 +85,10 @@ test "however the strips are arranged, each letter is in plain view or queued, i
   var poster = scribbled_poster(seed), rng = random.new(seed)
   for _ in 0..8 { poster = rearranged(poster, edit rng) }
 
-  words = split(letters_of("two eggs on rye\ntea\n".repeat(12)))
-  tape = tape_along(poster.strips(), poster.tape_width)
-  printout = print(words, tape, poster.sheet(), rng.chance(0.5))
-  expect printout.printed().map(it => it.word) + printout.queue == words
+  text = "two eggs on rye\ntea\n".repeat(12)
+  tape = tape_of(poster)
+  printout = printout_of(text, tape, is_upright: rng.chance(0.5), sheet: poster.sheet())
+  expect printout.printed().map(it => it.word) + printout.queue == words_of(text)
   for word in printout.printed() {
     for glyph in glyphs(word, tape) {
       at = glyph.middle

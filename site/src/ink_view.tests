@@ -189,7 +189,7 @@ test "a Hebrew ticket's small print faces the way of its words, with the heading
   expect is_stacked(tab, [".small-print text", ".word", ".small-print path"])
 }
 
-test "and so it does when they're upside down" {
+test "a Hebrew ticket's small print is upside down when its words are" {
   tab = open_drawn("שלום עולם", long_leftward.reversed())
   expect upside_down(tab, ".word") == "שלוםעולם"
   expect upside_down(tab, ".small-print") == "TABLE8*DINEIN*12:03"

@@ -1,29 +1,25 @@
 import ./geometry { Vector }
-import ./letters { letters_of }
+import ./printing { tape_through, wide_sheet, words_of }
 import ./strokes { through }
 import ./tape { lay }
-import ./words { split }
 
-const sheet = Bounds { left: 0, top: 0, right: 1000, bottom: 800 }
 const across: List<(Int, Int)> = [(100, 100), (601, 100)]
 
-fn layout_of(text: Str, strokes: [List<(Int, Int)>]) -> Layout {
-  compose(split(letters_of(text)), strokes.flat_map(corners => lay(through(corners), 60.0)), sheet)
-}
+fn layout_of(text: Str, tape: [Slice]) -> Layout { compose(words_of(text), tape, wide_sheet) }
 
 fn spans(layout: Layout) -> List<(Int, Int)> { layout.printed.map(it => (it.start, it.end)) }
 
 test "a letter or a space takes three slices, and a ticket's stub takes eleven" {
-  expect spans(layout_of("two eggs\ntea", [across])) == [(1, 21), (24, 36), (39, 59)]
-  expect spans(layout_of("寿司", [across])) == [(1, 18), (18, 24)]
+  expect spans(layout_of("two eggs\ntea", tape_through([across]))) == [(1, 21), (24, 36), (39, 59)]
+  expect spans(layout_of("寿司", tape_through([across]))) == [(1, 18), (18, 24)]
 }
 
 // The second stroke covers x from 270 to 330, which is slices 33 to 45.
 test "a covered word moves along with those after it, and pushes the last into the queue" {
   text = "two eggs on rye with butter"
-  expect layout_of(text, [across]).queue.is_empty()
+  expect layout_of(text, tape_through([across])).queue.is_empty()
 
-  crossed = layout_of(text, [across, [(300, 60), (300, 145)]])
+  crossed = layout_of(text, tape_through([across, [(300, 60), (300, 145)]]))
   expect spans(crossed) == [(1, 21), (46, 58), (61, 67), (70, 79), (82, 94)]
   expect crossed.queue.map(word => word.text()) == ["butter"]
 }
@@ -36,10 +32,10 @@ test "a stroke that loops back over its own word moves that word along too" {
   })
 
   stroke = through([(100, 300)]) + loop_back
-  text = split(letters_of("two eggs on rye"))
-  expect spans(compose(text, lay(stroke, 60.0), sheet)) == [(1, 21), (24, 36), (39, 45), (48, 57)]
+  text = "two eggs on rye"
+  expect spans(layout_of(text, lay(stroke, 60.0))) == [(1, 21), (24, 36), (39, 45), (48, 57)]
 
-  crossed = compose(text, lay(stroke + through([(300, 400)]), 60.0), sheet)
+  crossed = layout_of(text, lay(stroke + through([(300, 400)]), 60.0))
   expect spans(crossed) == [(1, 21), (46, 58), (61, 67), (70, 79)]
 }
 

@@ -1,25 +1,13 @@
 // These tests look at the result as an eye would, without the overlap test that the layout uses.
 import ./eye { top_at }
-import ./letters { letters_of }
 import ./patterns { Pattern }
-import ./poster { Poster, TapeWidth, tape_along, untucked }
-import ./printout
+import ./poster { TapeWidth, tape_along, untucked }
+import ./printing { printout_of, tape_of, tape_through, wide_sheet }
 import ./quad { Bounds }
 import ./queue
 import ./strokes { scribbled_poster, through }
 import ./tape { lay }
-import ./words { split }
-
-const wide = Poster {}.sheet()
-
-fn print(
-  text: Str,
-  tape: [Slice],
-  is_upright: Bool = false,
-  sheet: Bounds = wide,
-) -> List<Printed> {
-  printout.print(split(letters_of(text)), tape, sheet, is_upright).printed()
-}
+import ./words { Break }
 
 fn corners_of(glyph: Glyph, width: F64) -> List<Vector> {
   forward = Vector { x: glyph.degrees.to_radians().cos(), y: glyph.degrees.to_radians().sin() }
@@ -27,10 +15,11 @@ fn corners_of(glyph: Glyph, width: F64) -> List<Vector> {
   [along + up, along - up, up - along, -along - up].map(corner => glyph.middle + corner)
 }
 
-fn expect_legible(tape: [Slice], width: F64, sheet: Bounds = wide) {
+fn expect_legible(tape: [Slice], width: F64, sheet: Bounds = wide_sheet) {
   text = "a bowl of soup, to go\n".repeat(20)
-  for printed in print(text, tape, sheet: sheet)
-      + print(text, tape, is_upright: true, sheet: sheet).filter(it => it.is_turned) {
+  plain = printout_of(text, tape, sheet: sheet).printed()
+  upright = printout_of(text, tape, is_upright: true, sheet: sheet).printed()
+  for printed in plain + upright.filter(it => it.is_turned) {
     word = glyphs(printed, tape)
     for corner in word.flat_map(glyph => corners_of(glyph, width)) {
       top = top_at(corner, tape) else -1
@@ -51,19 +40,15 @@ test "on any scribble, each letter is clear of the next, on paper that's in plai
   expect_legible(lay(through(points.map(((x, y)) => (Int(x) * 4, Int(y) * 3))), 60.0), 60.0)
 }
 
-test "and so it is on each pattern, with narrow tape or wide" {
+test "on each pattern, at any width, each letter is clear of the next and in plain view" {
   width: TapeWidth = each(30, 60, 96)
   expect_legible(tape_along(untucked(each(Pattern.all).strokes(:wide)), width), F64(width))
 }
 
-test "and where several strokes cross, bend and leave the sheet" (seed: u64) {
+test "where strokes cross, each letter is clear of the next and in plain view" (seed: u64) {
   set_time_limit(120s)
   poster = scribbled_poster(seed)
-  expect_legible(
-    tape_along(poster.strips(), poster.tape_width),
-    F64(poster.tape_width),
-    sheet: poster.sheet(),
-  )
+  expect_legible(tape_of(poster), F64(poster.tape_width), sheet: poster.sheet())
 }
 
 // Wide letters, words with no gap between them, and lines that are right-to-left in whole or part.
@@ -83,9 +68,9 @@ fn as_seen(glyph: Glyph, tape: [Slice]) -> Seen {
   Seen { letter: glyph.letter, slice: at, way }
 }
 
-fn expect_in_order(tape: [Slice], is_upright: Bool, sheet: Bounds = wide) {
+fn expect_in_order(tape: [Slice], is_upright: Bool, sheet: Bounds = wide_sheet) {
   text = medley.repeat(6)
-  shown = printout.print(split(letters_of(text)), tape, sheet, is_upright)
+  shown = printout_of(text, tape, is_upright: is_upright, sheet: sheet)
   lines = shown.tickets.map(ticket => ticket.words.flat_map(word => glyphs(word, tape)))
 
   var reading = List<Text>()
@@ -97,7 +82,7 @@ fn expect_in_order(tape: [Slice], is_upright: Bool, sheet: Bounds = wide) {
   }
 
   // What's read on the tape and then in the queue is the text itself, line for line.
-  is_new_line = not lines.is_empty() and shown.queue.first()?.after == words.Break.new_ticket
+  is_new_line = not lines.is_empty() and shown.queue.first()?.after == Break.new_ticket
   queued = (if is_new_line { "\n" } else { "" }) + queue.join(shown.queue)
   expect reading.join("\n") + queued.replace(" ", "") == text.trim().replace(" ", "")
 }
@@ -110,34 +95,34 @@ test "on any scribble, each ticket reads in order the way that its letters face"
   for is_upright in [false, true] { expect_in_order(tape, is_upright) }
 }
 
-test "and so it does on each pattern, with narrow tape or wide" {
+test "on each pattern, at any width, each ticket reads in order the way that its letters face" {
   width: TapeWidth = each(30, 60, 96)
   expect_in_order(tape_along(untucked(each(Pattern.all).strokes(:wide)), width), each(false, true))
 }
 
-test "and where there are several strokes" (seed: u64) {
+test "where strokes cross, each ticket reads in order the way its letters face" (seed: u64) {
   set_time_limit(120s)
   poster = scribbled_poster(seed)
-  tape = tape_along(poster.strips(), poster.tape_width)
+  tape = tape_of(poster)
   for is_upright in [false, true] { expect_in_order(tape, is_upright, sheet: poster.sheet()) }
 }
 
 test "a wide letter takes two columns" {
-  tape = lay(through([(100, 100), (500, 100)]), 60.0)
-  word = glyphs(print("a🥧b", tape)[0], tape)
+  tape = tape_through([[(100, 100), (500, 100)]])
+  word = glyphs(printout_of("a🥧b", tape).printed()[0], tape)
   expect word.map(glyph => glyph.middle.x.to_fixed(1)) == ["171.5", "194.0", "216.5"]
 }
 
 test "Hebrew is upright on tape that runs from right to left" {
-  tape = lay(through([(500, 100), (100, 100)]), 60.0)
-  word = glyphs(print("תה", tape)[0], tape)
+  tape = tape_through([[(500, 100), (100, 100)]])
+  word = glyphs(printout_of("תה", tape).printed()[0], tape)
   expect word.map(glyph => glyph.letter) == ["ת", "ה"]
   expect word.map(glyph => glyph.transform())
     == ["translate(428.5 100.0) rotate(0.0)", "translate(413.5 100.0) rotate(0.0)"]
 }
 
 test "a pepper takes two columns, even without the mark that asks for a picture" {
-  tape = lay(through([(100, 100), (500, 100)]), 60.0)
-  word = glyphs(print("a\u{1f336}b", tape)[0], tape)
+  tape = tape_through([[(100, 100), (500, 100)]])
+  word = glyphs(printout_of("a\u{1f336}b", tape).printed()[0], tape)
   expect word.map(glyph => glyph.middle.x.to_fixed(1)) == ["171.5", "194.0", "216.5"]
 }

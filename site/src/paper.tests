@@ -1,9 +1,6 @@
-import ./letters { letters_of }
-import ./poster { tape_along }
-import ./printout { print }
+import ./printing { printout_of, tape_of, tape_through }
 import ./strokes { scribbled_poster, through }
 import ./tape { Side, lay }
-import ./words { split }
 
 test "each slice is painted once and casts one shadow, in order" (points: [(u8, u8)]) {
   tape = lay(through(points.map(((x, y)) => (Int(x) * 3, Int(y) * 3))), 60.0)
@@ -16,9 +13,9 @@ test "each slice is painted once and casts one shadow, in order" (points: [(u8, 
 // A piece is painted as its first slice says, so the rest have to agree with that one.
 test "tucked tape is painted first, and each piece has one side and one ticket" (seed: u64) {
   poster = scribbled_poster(seed)
-  tape = tape_along(poster.strips(), poster.tape_width)
+  tape = tape_of(poster)
   text = "two eggs\ntea\n".repeat(20)
-  starts = print(split(letters_of(text)), tape, poster.sheet(), false).tickets.map(it => it.start)
+  starts = printout_of(text, tape, sheet: poster.sheet()).tickets.map(it => it.start)
   cut = pieces(tape, starts)
   expect cut.flat_map(piece => piece.slices)
     == tape.filter(slice => slice.is_tucked) + tape.filter(slice => not slice.is_tucked)
@@ -33,12 +30,12 @@ test "tucked tape is painted first, and each piece has one side and one ticket" 
 }
 
 test "a piece ends where a ticket starts" {
-  cut = pieces(lay(through([(0, 0), (301, 0)]), 60.0), [1, 40])
+  cut = pieces(tape_through([[(0, 0), (301, 0)]]), [1, 40])
   expect cut.map(piece => (piece.start, piece.ticket))
     == [(0, 0), (1, 1), (28, 1), (40, 2), (56, 2)]
 }
 
 test "an outline goes out along one edge, under the next piece, and back along the other" {
-  tape = lay(through([(0, 100), (301, 100)]), 60.0)
+  tape = tape_through([[(0, 100), (301, 100)]])
   expect outline(tape[1..2]) == "M9.0,70.0 14.0,70.0 17.0,70.6 17.0,129.4 14.0,130.0 9.0,130.0Z"
 }

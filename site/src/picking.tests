@@ -1,7 +1,8 @@
 import random
 import ./eye { top_at }
+import ./printing { tape_through }
 import ./strokes { scribbled_poster, through }
-import ./tape { Rib, lay }
+import ./tape { Rib }
 
 test "a press picks the paper that an eye sees on top" (seed: u64) {
   poster = scribbled_poster(seed)
@@ -18,7 +19,7 @@ test "a press picks the paper that an eye sees on top" (seed: u64) {
 }
 
 test "a press on the seam between two slices picks one, and one beside a twisted slice doesn't" {
-  straight = lay(through([(0, 100), (300, 100)]), 60.0)
+  straight = tape_through([[(0, 100), (300, 100)]])
   expect topmost([straight], straight[20].from.at(0.0)) == Pick { strip: 0, slice: 20 }
 
   [a, b, c, d] = through([(0, 0), (100, 100), (100, 0), (0, 100)]) else panic("expected four")

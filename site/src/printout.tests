@@ -1,26 +1,25 @@
 import ./eye { corners_in, is_filled, top_at }
 import ./geometry { Vector }
 import ./lettering { Glyph }
-import ./letters { letters_of }
 import ./marks { inked_area, label, tag }
-import ./poster { Poster, tape_along }
+import ./poster { Poster }
+import ./printing { printout_of, tape_of }
 import ./small_print { barcode, heading_glyphs }
 import ./strokes { scribbled_poster }
 
 // The tickets are long and short, and read either way.
 const orders = "two eggs on rye\nI\nתה חם מאוד\n寿司 x2\nא\nhot תה\npie\n".repeat(5)
 
-fn printout_of(poster: Poster, is_upright: Bool, text: Str = orders) -> Printout {
-  tape = tape_along(poster.strips(), poster.tape_width)
-  print(split(letters_of(text)), tape, poster.sheet(), is_upright)
+fn tickets_on(poster: Poster, is_upright: Bool, text: Str = orders) -> List<Ticket> {
+  printout_of(text, tape_of(poster), is_upright: is_upright, sheet: poster.sheet()).tickets
 }
 
 // Ink is painted over all of the paper, so a stray mark would show on the back or on other tape.
 test "a ticket's tag and small print are on its own paper, face up and in plain view" (seed: u64) {
   set_time_limit(120s)
   poster = scribbled_poster(seed)
-  tape = tape_along(poster.strips(), poster.tape_width)
-  tickets = printout_of(poster, each(false, true)).tickets
+  tape = tape_of(poster)
+  tickets = tickets_on(poster, each(false, true))
   for i, ticket in tickets {
     end = tickets.get(i + 1)?.start else tape.size
     letters = heading_glyphs(ticket, tape) + [label(ticket, tape)]
@@ -49,9 +48,9 @@ fn edge_beside(mark: Vector, tape: [Slice]) -> Int {
 test "small print faces as most of its ticket's letters do, with the heading on top" (seed: u64) {
   set_time_limit(120s)
   poster = scribbled_poster(seed)
-  tape = tape_along(poster.strips(), poster.tape_width)
+  tape = tape_of(poster)
   text = "תה 600g\n600\nto תה\ngo תה חם\nתה with lemon\n{orders}"
-  for ticket in printout_of(poster, each(false, true), text: text).tickets {
+  for ticket in tickets_on(poster, each(false, true), text: text) {
     lead = ticket.words.flat_map(it => glyphs(it, tape)).sum(it => edge_faced(it, tape))
 
     // In a tie, it faces as English does.
@@ -67,8 +66,8 @@ test "small print faces as most of its ticket's letters do, with the heading on 
 test "all that a ticket prints is within its inked area" (seed: u64) {
   set_time_limit(120s)
   poster = scribbled_poster(seed)
-  tape = tape_along(poster.strips(), poster.tape_width)
-  for ticket in printout_of(poster, each(false, true)).tickets {
+  tape = tape_of(poster)
+  for ticket in tickets_on(poster, each(false, true)) {
     area = inked_area(ticket, tape, true)
     letters = ticket.words.flat_map(it => glyphs(it, tape)) + heading_glyphs(ticket, tape)
     shapes = corners_in(tag(ticket, tape)) + corners_in(barcode(ticket, tape))
@@ -91,10 +90,10 @@ fn is_nearly_straight(stretch: [Slice]) -> Bool {
 test "just the unbroken, upside-down tickets turn, and straight ones come upright" (seed: u64) {
   set_time_limit(120s)
   poster = scribbled_poster(seed)
-  tape = tape_along(poster.strips(), poster.tape_width)
+  tape = tape_of(poster)
   readable = room.find(tape, poster.sheet())
-  upright = printout_of(poster, true).tickets
-  for i, plain in printout_of(poster, false).tickets {
+  upright = tickets_on(poster, true)
+  for i, plain in tickets_on(poster, false) {
     end = plain.words[plain.words.size - 1].end
     is_unbroken = not readable[plain.start..end].has(false)
     if is_unbroken and share_upside_down(plain, tape) > 0.5 {
@@ -112,9 +111,9 @@ test "a new stroke leaves turned tickets alone, up to the first one that it touc
   set_time_limit(120s)
   poster = scribbled_poster(seed)
   earlier = Poster { ..poster, strokes: poster.strokes[..poster.strokes.size - 1] }
-  readable = room.find(tape_along(poster.strips(), poster.tape_width), poster.sheet())
-  was_readable = room.find(tape_along(earlier.strips(), poster.tape_width), poster.sheet())
-  (before, after) = (printout_of(earlier, true).tickets, printout_of(poster, true).tickets)
+  readable = room.find(tape_of(poster), poster.sheet())
+  was_readable = room.find(tape_of(earlier), poster.sheet())
+  (before, after) = (tickets_on(earlier, true), tickets_on(poster, true))
 
   // The last ticket may grow onto the new tape.
   for i in 1..before.size {

@@ -1,5 +1,4 @@
-import ./letters { letters_of }
-import ./words { split }
+import ./printing { words_of }
 
 const pieces: List<Text> = [
   "a", "\u{5d1}", "6", " ", "\n", "\r", "\u{2028}", "\u{2029}", "\u{85}", "\u{200f}", "\u{200d}",
@@ -8,7 +7,7 @@ const pieces: List<Text> = [
 
 test "there's one direction for each ticket, however the text is spaced" (chosen: List<u8>) {
   text = chosen.map(it => pieces[it % pieces.size]).join("")
-  tickets = split(letters_of(text)).count(word => word.after == :new_ticket)
+  tickets = words_of(text).count(word => word.after == :new_ticket)
   expect directions_in_field(text).size == tickets
 }
 
@@ -22,7 +21,7 @@ test "each queued word is shown in the direction of its own line" (
     text.add(if is_long { "{i} {i}\n" } else { "{i}\n" })
   }
 
-  all = split(letters_of(text))
+  all = words_of(text)
   queue = all[printed % (all.size + 1)..]
   for passage in passages(queue, lines.map(it => it.0)) {
     for word in passage.words {
@@ -33,5 +32,5 @@ test "each queued word is shown in the direction of its own line" (
 }
 
 test "joined words read as the text did, with its spacing tidied" {
-  expect join(split(letters_of(" two  teas\n\n寿司 "))) == "two teas\n寿司"
+  expect join(words_of(" two  teas\n\n寿司 ")) == "two teas\n寿司"
 }

@@ -1,16 +1,13 @@
 // What a reader sees of a line, on leftward tape, and the words that tests try there.
 import ./lettering { glyphs }
-import ./letters { letters_of }
-import ./poster { Poster }
-import ./printout { print }
+import ./printing { printout_of }
 import ./strokes { through }
 import ./tape { lay }
-import ./words { split }
 
 // Lists the letters from left to right, and puts "↓" before any that's upside down.
 pub fn seen(text: Str) -> Text {
   tape = lay(through([(1190, 300), (10, 300)]), 30.0)
-  shown = print(split(letters_of(text)), tape, Poster {}.sheet(), false)
+  shown = printout_of(text, tape)
   expect shown.queue.is_empty()
 
   shown.printed()

@@ -1,4 +1,5 @@
-import ./poster { Poster, tape_along }
+import ./poster { Poster }
+import ./printing { tape_of }
 import ./strokes { arc, stroke_through, through }
 import ./tape
 
@@ -7,7 +8,7 @@ const sheet = Bounds { left: 0, top: 0, right: 1000, bottom: 800 }
 // The stretches of the line y = 100 that have room, each as its first and last x.
 fn stretches(strokes: [List<(Int, Int)>], tucked: [Int] = []) -> List<(Int, Int)> {
   poster = Poster { strokes: strokes.map(it => stroke_through(it)), tucked: Set.of(tucked) }
-  slices = tape_along(poster.strips(), 60)
+  slices = tape_of(poster)
   room = find(slices, sheet)
   var found = List<(Int, Int)>()
   for at, slice in slices {

@@ -16,7 +16,7 @@ test "whatever is set between right-to-left letters reads as it was typed" (chos
   expect seen(typed) == expected
 }
 
-test "and so it does at either end of the word, with a stop after it" {
+test "whatever is set at either end of a right-to-left word reads as typed, even before a stop" {
   sample = each(samples)
   expect seen("{sample}{bet}.") == ".{bet}{sample}"
   expect seen("{bet}-{sample}.") == ".{sample}-{bet}"

@@ -41,12 +41,12 @@ test "a long leg shows its back, and then curls face up" {
 }
 
 test "ribs are further apart on a bend" {
-  gap = length_of(lay(arc(70.0, 270), 60.0)[20])
+  gap = gap_between_ribs(lay(arc(70.0, 270), 60.0)[20])
   expect 5.6 < gap < 6.0
-  expect length_of(lay(through([(0, 0), (300, 0)]), 60.0)[20]).is_near(5.0, 0.001)
+  expect gap_between_ribs(lay(through([(0, 0), (300, 0)]), 60.0)[20]).is_near(5.0, 0.001)
 }
 
-fn length_of(slice: Slice) -> F64 { (slice.to.at(0.0) - slice.from.at(0.0)).length() }
+fn gap_between_ribs(slice: Slice) -> F64 { (slice.to.at(0.0) - slice.from.at(0.0)).length() }
 
 test "any scribble makes one unbroken strip, which turns over at each crease" (points: [(u8, u8)]) {
   tape = lay(through(points.map(((x, y)) => (Int(x) * 3, Int(y) * 3))), 60.0)
@@ -71,7 +71,7 @@ test "drawing on doesn't move the tape that's well behind the pen" (points: [(u8
 }
 
 // The proofs about moving along cover a new stroke, so this is what they rest on within a stroke.
-test "nor does it on a curving stroke, with tape of any width" (seed: u64) {
+test "drawing on along a curve doesn't move earlier tape, whatever its width" (seed: u64) {
   poster = scribbled_poster(seed)
   stroke = poster.strokes[0]
   whole = Strip { stroke }.slices(poster.tape_width)

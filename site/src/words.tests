@@ -1,7 +1,6 @@
 import unicode
-import ./letters { letters_of }
+import ./printing { words_of }
 
-fn words_of(text: Str) -> List<Word> { split(letters_of(text)) }
 fn texts_of(text: Str) -> List<Text> { words_of(text).map(word => word.text()) }
 
 test "words end at spacing, and keep their punctuation" {

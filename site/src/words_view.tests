@@ -4,10 +4,9 @@ import test_tabs { BrowserTab, css }
 import ./gestures {
   draw, open_still, open_two_strips, open_with, printed, queued, saved_poster, selected,
 }
-import ./letters { letters_of }
 import ./poster { Poster }
+import ./printing { words_of }
 import ./samples { Sample }
-import ./words
 
 with test_tabs
 
@@ -188,9 +187,7 @@ test "whatever the lines are, and however much is printed, each runs its own way
   var lines = mixed_lines + mixed_lines
   rng.shuffle(edit lines)
   tab = open_with(lines.map(((text, _)) => text).join("\n"))
-  ways = lines.flat_map(((text, way)) => {
-    words.split(letters_of(text)).map(word => (word.text(), way))
-  })
+  ways = lines.flat_map(((text, way)) => { words_of(text).map(word => (word.text(), way)) })
 
   for row in 1..9 {
     waiting = ways[tab.count(css(".word"))..]

@@ -1,5 +1,5 @@
 import test_tabs { BrowserTab, css }
-import ./eye { corners_in, is_filled, letters_in }
+import ./eye { corners_in, is_filled, letter_positions_in }
 import ./geometry { Vector }
 import ./gestures { click_at, draw, open_still, open_with, order, strip_a, svg_of }
 
@@ -17,7 +17,7 @@ fn masked_area(tab: BrowserTab) -> Text {
 
 test "the opening poster's strip is outlined all round, and over none of its letters" {
   tab = open_still()
-  letters = letters_in(svg_of(tab))
+  letters = letter_positions_in(svg_of(tab))
   tab.click("Move")
   tab.click("Next strip")
   area = masked_area(tab)

@@ -75,7 +75,7 @@ pub fn paper_in(svg: Str) -> List<Paper> {
 }
 
 // Where the letters are in a downloaded SVG.
-pub fn letters_in(svg: Str) -> List<Vector> {
+pub fn letter_positions_in(svg: Str) -> List<Vector> {
   svg.split_text("<text").list()[1..].map(text => {
     position = between(text, "translate(", ")") else panic("a letter has no position")
     corners_in(position.replace(" ", ","))[0]

@@ -23,17 +23,28 @@ pub fn open_with(text: Str) -> BrowserTab {
   tab
 }
 
-// The page hears this as another tab's change, unless `is_heard` is false.
-pub fn store_poster(tab: BrowserTab, poster: Poster, is_heard: Bool = true) {
+// Saves a poster as another tab would. This tab hears of it, unless `is_heard` is false.
+pub fn store_poster(
+  tab: BrowserTab,
+  text: Str,
+  strokes: [List<(Int, Int)>],
+  is_heard: Bool = true,
+) {
+  poster = Poster { text, strokes: strokes.map(it => stroke_through(it)) }
   tab.store(:local, "poster", json.encode(poster), is_heard: is_heard)
 }
 
 // Opens the page on a poster that was saved earlier, so there's nothing to undo.
 pub fn open_saved(text: Str, strokes: [List<(Int, Int)>]) -> BrowserTab {
   tab = open_still()
-  store_poster(tab, Poster { text, strokes: strokes.map(it => stroke_through(it)) })
+  store_poster(tab, text, strokes)
   tab.reload()
   tab
+}
+
+pub fn paste_over(tab: BrowserTab, text: Str) {
+  tab.press_in("Your words", "ctrl+a")
+  tab.paste("Your words", text)
 }
 
 pub fn point_at(tab: BrowserTab, x: Int, y: Int) { tab.point_at(css("#poster"), F64(x), F64(y)) }
@@ -83,7 +94,7 @@ pub fn selected(tab: BrowserTab) -> Int {
   number.to_int() else panic("a strip has a number")
 }
 
-pub fn download(tab: BrowserTab, choice: Str) -> TestFile {
+fn download(tab: BrowserTab, choice: Str) -> TestFile {
   earlier = tab.downloads().size
   tab.click("Download")
   tab.click(choice)
@@ -91,7 +102,9 @@ pub fn download(tab: BrowserTab, choice: Str) -> TestFile {
   tab.downloads()[earlier]
 }
 
-pub fn svg_of(tab: BrowserTab) -> Text { download(tab, "SVG, for printing or editing").text() }
+pub fn png_file_of(tab: BrowserTab) -> TestFile { download(tab, "PNG, for sharing") }
+pub fn svg_file_of(tab: BrowserTab) -> TestFile { download(tab, "SVG, for printing or editing") }
+pub fn svg_of(tab: BrowserTab) -> Text { svg_file_of(tab).text() }
 
 // The words on the poster, in the order that they're painted.
 pub fn printed(tab: BrowserTab) -> Text {

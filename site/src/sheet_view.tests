@@ -1,7 +1,7 @@
 // These read the finished picture, so they see the order of painting as well as the layout.
 import test_tabs { css }
-import ./eye { is_within, letters_in, paper_in }
-import ./gestures { download, draw, open_still, open_with, start_drawing }
+import ./eye { is_within, letter_positions_in, paper_in }
+import ./gestures { draw, open_still, open_with, start_drawing, svg_of }
 import ./patterns { Pattern }
 import ./samples { Sample }
 
@@ -16,8 +16,8 @@ test "in the picture of each pattern, every letter is on top of the paper's face
   for pattern in Pattern.all {
     tab.click("Draw for me")
     tab.click(pattern.label)
-    svg = download(tab, "SVG, for printing or editing").text()
-    (paper, letters) = (paper_in(svg), letters_in(svg))
+    svg = svg_of(tab)
+    (paper, letters) = (paper_in(svg), letter_positions_in(svg))
     expect letters.size > 100
     for letter in letters {
       expect paper.last_where(piece => is_within(letter, piece.outline))?.side == "face"

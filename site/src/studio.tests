@@ -1,7 +1,7 @@
 import random
 import test_tabs
 import ./gestures {
-  draw, first_letter, open_still, open_with, printed, saved_poster, start_drawing,
+  draw, first_letter, open_still, open_with, paste_over, printed, saved_poster, start_drawing,
 }
 
 with test_tabs
@@ -85,8 +85,7 @@ test "however the words are edited, Undo can bring back each version of them" {
   var written = List<Text>()
   for step in 0..16 {
     written.push(edited(written.last() else "", edit rng, step))
-    tab.press_in("Your words", "ctrl+a")
-    tab.paste("Your words", written[step])
+    paste_over(tab, written[step])
   }
 
   var reached: List<Text> = [tab.value("Your words")]

@@ -1,8 +1,8 @@
 import test_tabs { css }
 import ./gestures {
-  click_at, download, draw, first_letter, open_still, open_two_strips, open_with, order, point_at,
-  printed, queued, saved_poster, selected, start_drawing, strip_a, strip_b, strokes_of, svg_of,
-  words_where,
+  click_at, draw, first_letter, open_still, open_two_strips, open_with, order, png_file_of,
+  point_at, printed, queued, saved_poster, selected, start_drawing, store_poster, strip_a, strip_b,
+  strokes_of, svg_of, words_where,
 }
 
 with test_tabs
@@ -59,7 +59,7 @@ test "outside Draw, each strip's start shows its place and direction, even from 
   expect tab.attribute(css(".marker:first-child path"), "transform") == "rotate(0)"
   expect tab.attribute(css(".marker:last-child path"), "transform") == "rotate(270)"
 
-  tab.store(:local, "poster", `{"strokes": [[{"x": -120, "y": 200}, {"x": 480, "y": 200}], []]}`)
+  store_poster(tab, "", [[(-120, 200), (480, 200)], []])
   expect tab.attribute(css(".marker"), "transform") == "translate(40 158)"
 }
 
@@ -76,7 +76,7 @@ test "Undo, Redo, Clear tape, a pattern, Draw or another tab's change ends the s
     expect selected(tab) == 1
     if ending == "Zigzag" { tab.click("Draw for me") }
     if ending == "another tab" {
-      tab.store(:local, "poster", `{"strokes": [[{"x": 0, "y": 9}, {"x": 99, "y": 9}]]}`)
+      store_poster(tab, "", [[(0, 9), (99, 9)]])
     } else {
       tab.click(ending)
     }
@@ -90,10 +90,10 @@ test "Undo, Redo, Clear tape, a pattern, Draw or another tab's change ends the s
 test "no aid is in a download" {
   set_time_limit(120s)
   tab = open_two_strips()
-  plain = (svg_of(tab), download(tab, "PNG, for sharing"))
+  plain = (svg_of(tab), png_file_of(tab))
   tab.click("Move")
   click_at(tab, 400, 200)
-  expect (svg_of(tab), download(tab, "PNG, for sharing")) == plain
+  expect (svg_of(tab), png_file_of(tab)) == plain
   expect selected(tab) == 1
 }
 

@@ -2,7 +2,7 @@ import test_tabs { BrowserTab, css }
 import ./eye { is_within, paper_in }
 import ./geometry { Vector }
 import ./gestures {
-  click_at, download, draw, first_letter, open_saved, open_two_strips, open_with, queued,
+  click_at, draw, first_letter, open_saved, open_two_strips, open_with, png_file_of, queued,
   saved_poster, selected, start_drawing, strip_a, strip_b, strokes_of, svg_of, words_where,
 }
 
@@ -135,12 +135,12 @@ test "a tucked strip stays selected, and lies under the first for the eye and fo
 test "with no words, the PNG of a tucked strip is that of one that was laid first" {
   set_time_limit(120s)
   tab = open_crossing(text: "")
-  on_top_png = download(tab, "PNG, for sharing")
+  on_top_png = png_file_of(tab)
   tuck_at(tab, 600, 100)
-  tucked_png = download(tab, "PNG, for sharing")
+  tucked_png = png_file_of(tab)
   tab.click("Tuck under")
   tab.click("Earlier")
-  expect tucked_png == download(tab, "PNG, for sharing") and tucked_png != on_top_png
+  expect tucked_png == png_file_of(tab) and tucked_png != on_top_png
 }
 
 test "a second press gives back the poster, and each press is a step" {

@@ -1,19 +1,13 @@
-import json
 import random
 import test_tabs { BrowserTab, css }
 import ./gestures {
-  draw, open_still, open_two_strips, open_with, printed, queued, saved_poster, selected,
+  draw, open_saved, open_still, open_two_strips, open_with, paste_over, printed, queued,
+  saved_poster, selected, store_poster,
 }
-import ./poster { Poster }
 import ./printing { words_of }
 import ./samples { Sample }
 
 with test_tabs
-
-fn paste_over(tab: BrowserTab, text: Str) {
-  tab.press_in("Your words", "ctrl+a")
-  tab.paste("Your words", text)
-}
 
 // The field, the tape with its queue, and the saved poster all have these words.
 fn expect_words(tab: BrowserTab, text: Str) {
@@ -42,9 +36,7 @@ test "in the field, the keys for Undo and Redo go back and forth past a sample" 
 }
 
 test "in the field, Ctrl+Z adds nothing to words that Undo or another tab put there" {
-  tab = open_still()
-  tab.store(:local, "poster", json.encode(Poster { text: "2 teas" }))
-  tab.reload()
+  tab = open_saved("2 teas", [])
   tab.press_in("Your words", "ctrl+a")
   tab.press("backspace")
   tab.click("Undo")
@@ -76,10 +68,8 @@ fn take_step(tab: BrowserTab, step: Step, number: Int, way: Way) {
       tab.press(if step == :erase { "backspace" } else { "s" })
     }
     :sample => tab.click(Sample.all[number % Sample.all.size].label)
-    :other_tab | :unheard_tab => {
-      poster = json.encode(Poster { text: "{number} soups" })
-      tab.store(:local, "poster", poster, is_heard: step == :other_tab)
-    }
+    :other_tab | :unheard_tab =>
+      store_poster(tab, "{number} soups", [], is_heard: step == :other_tab)
     :undo if way == :keys => tab.press_in("Your words", "ctrl+z")
     :redo if way == :keys => tab.press_in("Your words", "ctrl+shift+z")
     :undo if way == :browser_commands => tab.press_in("Your words", browser_undo)

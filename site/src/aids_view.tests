@@ -1,7 +1,10 @@
 import test_tabs { BrowserTab, css }
 import ./eye { corners_in, is_filled, letter_positions_in }
 import ./geometry { Vector }
-import ./gestures { click_at, draw, open_still, open_with, order, strip_a, svg_of }
+import ./gestures {
+  click_at, draw, open_still, open_two_strips, open_with, order, png_file_of, selected,
+  store_poster, strip_a, svg_of,
+}
 
 with test_tabs
 
@@ -38,4 +41,30 @@ test "the outline of a covered strip keeps off the words of the strip that's ove
   area = masked_area(tab)
   expect is_filled(Vector { x: 270.0, y: 200.0 }, area)
   expect not is_filled(Vector { x: 270.0, y: 100.0 }, area)
+}
+
+test "outside Draw, each strip's start shows its place and direction, even from off the sheet" {
+  tab = open_with("")
+  draw(tab, [(100, 200), (700, 200)])
+  draw(tab, [(900, 800), (900, 400)])
+  expect tab.count(css(".marker")) == 0
+  tab.click("Cut")
+  expect tab.texts(css(".marker")) == ["1", "2"]
+  expect tab.attribute(css(".marker", text: "1"), "transform") == "translate(100 158)"
+  expect tab.attribute(css(".marker", text: "2"), "transform") == "translate(858 800)"
+  expect tab.attribute(css(".marker:first-child path"), "transform") == "rotate(0)"
+  expect tab.attribute(css(".marker:last-child path"), "transform") == "rotate(270)"
+
+  store_poster(tab, "", [[(-120, 200), (480, 200)], []])
+  expect tab.attribute(css(".marker"), "transform") == "translate(40 158)"
+}
+
+test "no aid is in a download" {
+  set_time_limit(120s)
+  tab = open_two_strips()
+  plain = (svg_of(tab), png_file_of(tab))
+  tab.click("Move")
+  click_at(tab, 400, 200)
+  expect (svg_of(tab), png_file_of(tab)) == plain
+  expect selected(tab) == 1
 }

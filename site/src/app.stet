@@ -2,6 +2,7 @@ import site
 import widgets/toasts { ToastList }
 import widgets/tooltips { Tooltips }
 import ./keys
+import ./queue_view { Queue }
 import ./replay
 import ./sheet_view { Sheet }
 import ./studio
@@ -9,7 +10,7 @@ import ./style_view { StyleControls }
 import ./toolbar_view { Toolbar }
 import ./tools
 import ./tools_view { Tools }
-import ./words_view { Queue, WordsField }
+import ./words_view { WordsField }
 
 // The opt-out in download.stet adds no script, so none reads the page's attributes.
 const config = site.Config { permissions: [:script_reads(:by_opt_out, :only_text)] }

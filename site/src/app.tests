@@ -5,31 +5,6 @@ import ./samples { Sample }
 
 with test_tabs
 
-test "words wait in the queue until there's tape for them" {
-  tab = open_with("two eggs on rye")
-  expect (printed(tab), queued(tab)) == ("", "two eggs on rye")
-
-  draw(tab, [(100, 100), (320, 100)])
-  expect (printed(tab), queued(tab)) == ("two eggs", "on rye")
-  expect tab.texts(css("#tally")) == ["2 of 4 words printed"]
-
-  draw(tab, [(100, 300), (320, 300)])
-  expect (printed(tab), queued(tab)) == ("two eggs on rye", "")
-  expect tab.is_visible("Order up!")
-}
-
-test "the queue marks the word that's next, and keeps the breaks between the rest" {
-  tab = open_with("two eggs crème  brûlée\n\n寿司 x2")
-  draw(tab, [(100, 100), (320, 100)])
-  expect tab.texts(css("#queue mark")) == ["crème"]
-  expect queued(tab) == "crème brûlée 寿司 x2"
-
-  // Reading the text gives a space for a line break, so that's told by the queue's height.
-  two_lines = tab.bounding_box(css("#queue")).height
-  tab.type("Your words", "two eggs crème brûlée x2")
-  expect tab.bounding_box(css("#queue")).height < two_lines * 0.6
-}
-
 // The tape's first whole slice is at x = 109. A stub is 55 long, and a letter or a space is 15.
 test "a word moves along as soon as it's covered, and the one before it stays" {
   tab = open_with("two eggs on rye with butter")
@@ -54,13 +29,6 @@ test "letters turn with the tape" {
   tab = open_with("soup")
   draw(tab, [(100, 100), (100, 400)])
   expect first_letter(tab, 1) == "translate(100.0 171.5) rotate(90.0)"
-}
-
-test "with no words, the tape is blank and the queue asks for some" {
-  tab = open_with(" \n ")
-  draw(tab, [(100, 100), (400, 100)])
-  expect printed(tab) == ""
-    and tab.is_visible("There's nothing to print. Type or paste some words.")
 }
 
 test "each line is a numbered ticket, on paper of its own color" {
@@ -102,15 +70,6 @@ test "a phone opens on a tall poster that fits its screen" {
 test "random use breaks nothing" {
   set_time_limit(120s)
   open_still().run_random_steps(40)
-}
-
-test "a word that's too long for any stretch holds up the queue, which says why" {
-  tab = open_with("supercalifragilistic pie")
-  draw(tab, [(100, 100), (400, 100), (400, 300), (700, 300)])
-  expect (printed(tab), queued(tab)) == ("", "supercalifragilistic pie")
-  expect tab.is_visible("Draw a long stretch, with no folds or crossings, to print:")
-  draw(tab, [(100, 600), (700, 600)])
-  expect (printed(tab), queued(tab)) == ("supercalifragilistic pie", "")
 }
 
 test "soft hyphens and direction marks leave no hole in a word, and make no empty ticket" {

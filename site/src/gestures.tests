@@ -67,6 +67,10 @@ pub fn click_at(tab: BrowserTab, x: Int, y: Int) { draw(tab, [(x, y)]) }
 pub const leftward: List<(Int, Int)> = [(1150, 100), (50, 100)]
 pub const rightward: List<(Int, Int)> = [(50, 100), (1150, 100)]
 
+// Each of these has room for one short word.
+pub const short_a: List<(Int, Int)> = [(100, 100), (240, 100)]
+pub const short_b: List<(Int, Int)> = [(100, 300), (240, 300)]
+
 pub const order = "one large pizza with extra olives and two cold lemonades please"
 pub const strip_a: List<(Int, Int)> = [(100, 200), (700, 200)]
 pub const strip_b: List<(Int, Int)> = [(100, 500), (700, 500)]

@@ -1,8 +1,7 @@
 import test_tabs { css }
 import ./gestures {
-  click_at, draw, first_letter, open_still, open_two_strips, open_with, order, png_file_of,
-  point_at, printed, queued, saved_poster, selected, start_drawing, store_poster, strip_a, strip_b,
-  strokes_of, svg_of, words_where,
+  click_at, draw, first_letter, open_still, open_two_strips, open_with, order, point_at, printed,
+  queued, selected, start_drawing, strip_a, strip_b, strokes_of, svg_of, words_where,
 }
 
 with test_tabs
@@ -45,56 +44,6 @@ test "Previous strip and Next strip go round every strip, even a hidden one" {
     tab.click("Previous strip")
     expect selected(tab) == expected
   }
-}
-
-test "outside Draw, each strip's start shows its place and direction, even from off the sheet" {
-  tab = open_with("")
-  draw(tab, [(100, 200), (700, 200)])
-  draw(tab, [(900, 800), (900, 400)])
-  expect tab.count(css(".marker")) == 0
-  tab.click("Cut")
-  expect tab.texts(css(".marker")) == ["1", "2"]
-  expect tab.attribute(css(".marker", text: "1"), "transform") == "translate(100 158)"
-  expect tab.attribute(css(".marker", text: "2"), "transform") == "translate(858 800)"
-  expect tab.attribute(css(".marker:first-child path"), "transform") == "rotate(0)"
-  expect tab.attribute(css(".marker:last-child path"), "transform") == "rotate(270)"
-
-  store_poster(tab, "", [[(-120, 200), (480, 200)], []])
-  expect tab.attribute(css(".marker"), "transform") == "translate(40 158)"
-}
-
-test "Undo, Redo, Clear tape, a pattern, Draw or another tab's change ends the selection" {
-  set_time_limit(120s)
-  tab = open_two_strips()
-  tab.click("Midnight")
-  tab.click("Undo")
-  tab.click("Move")
-  for ending in ["Redo", "Undo", "Draw", "Zigzag", "another tab", "Clear tape"] {
-    tab.click("Move")
-    tab.click("Next strip")
-    tab.click("Bend")
-    expect selected(tab) == 1
-    if ending == "Zigzag" { tab.click("Draw for me") }
-    if ending == "another tab" {
-      store_poster(tab, "", [[(0, 9), (99, 9)]])
-    } else {
-      tab.click(ending)
-    }
-
-    expect selected(tab) == 0
-  }
-
-  expect tab.is_visible("Choose Draw to pull out some tape") and tab.is_disabled("Next strip")
-}
-
-test "no aid is in a download" {
-  set_time_limit(120s)
-  tab = open_two_strips()
-  plain = (svg_of(tab), png_file_of(tab))
-  tab.click("Move")
-  click_at(tab, 400, 200)
-  expect (svg_of(tab), png_file_of(tab)) == plain
-  expect selected(tab) == 1
 }
 
 test "the tools fit a phone" {
@@ -162,18 +111,6 @@ test "a shaky click, or a drag that ends where it began, is no step" {
   draw(tab, [(400, 200), (402, 201)])
   draw(tab, [(400, 500), (400, 600), (400, 500)])
   expect selected(tab) == 2 and tab.is_disabled("Undo")
-}
-
-test "Undo during a drag only drops that drag, by its key or its button" {
-  tab = open_two_strips()
-  if each(false, true) { tab.click("Midnight") }
-  before = saved_poster(tab)
-  tab.click("Move")
-  start_drawing(tab, [(400, 200), (400, 300)])
-  if each(false, true) { tab.press("ctrl+z") } else { tab.press_in("Undo", "enter") }
-  expect first_letter(tab, 1) == "translate(171.5 200.0) rotate(0.0)"
-  tab.pointer_up()
-  expect saved_poster(tab) == before and selected(tab) == 1 and tab.is_disabled("Redo")
 }
 
 test "whatever else is done to the tape in mid-drag drops the drag" {

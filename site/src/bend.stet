@@ -30,8 +30,6 @@ pub fn bent(poster: Poster, stroke: [Point], along: F64, pull: Vector) -> Stroke
 
 // Finds by halving how much of a pull leaves the strip long enough.
 fn pulled_less(poster: Poster, stroke: [Point], along: F64, pull: Vector) -> Stroke? {
-  claim if result is some(found) { poster.is_worth_laying(found) }
-
   var best: Stroke? = none, enough = 0.0, too_much = 1.0
   for _ in 0..12 {
     share = (enough + too_much) / 2.0

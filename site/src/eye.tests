@@ -15,7 +15,7 @@ pub fn is_within(point: Vector, corners: [Vector]) -> Bool {
   crossings % 2 == 1
 }
 
-pub fn is_inside(point: Vector, slice: Slice) -> Bool {
+fn is_inside(point: Vector, slice: Slice) -> Bool {
   is_within(point, [slice.from.left, slice.to.left, slice.to.right, slice.from.right])
 }
 

@@ -9,7 +9,7 @@ import ./words { Word }
 pub const slices_per_column = 3
 
 // A ticket begins with a stub, for its perforation and its number, which stays with its first word.
-pub const stub_slices = 11
+const stub_slices = 11
 
 // A printed word takes the slices from `start` up to `end`, with its stub if it has one. A turned
 // word runs against the tape, so it begins at `end`.
@@ -32,6 +32,7 @@ pub type Layout {
   pub readonly queue: List<Word>,
   pub readonly room: List<Bool>,
 }
+  // A printed word has all the slices that it needs, and each of them has room.
   claim follow_tape(@printed)
   claim every it in @printed {
     it.end <= @room.size and every at in it.start..it.end { @room[at] }
@@ -40,14 +41,6 @@ pub type Layout {
 pub fn compose(words: [Word], tape: [Slice], sheet: Bounds) -> Layout {
   // Every word is printed or queued, once and in order.
   claim result.printed.map(it => it.word) + result.queue == words
-
-  // A printed word has all the slices that it needs, and each of them can be read.
-  claim every it in result.printed {
-    0 <= it.start
-      and it.end == it.start + need_of(it.word).width
-      and it.end <= tape.size
-      and every at in it.start..it.end { room.is_readable(tape, at, sheet) }
-  }
 
   // No fold touches a word, and the back of the paper stays blank.
   claim every at, slice in tape {

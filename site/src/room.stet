@@ -8,7 +8,7 @@ pub const ink_share = 0.84
 // Slices are searched in bundles, most of which are too far away to be opened.
 const bundle_size = 32
 
-pub fn band(slice: Slice, share: F64) -> Quad {
+fn band(slice: Slice, share: F64) -> Quad {
   // The claims below rely on this function, so its corners are written out again here. They go
   // around the slice from end to end, and reach equally far to each side of its middle.
   spec toward_left = (1.0 + share) / 2.0

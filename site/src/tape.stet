@@ -50,7 +50,7 @@ pub fn Slice.lies_over(self, other: Slice, is_later: Bool) -> Bool {
 // If not, a search for the paper over this slice can leave out all that's earlier.
 pub fn Slice.may_lie_under_earlier(self) -> Bool { @is_tucked }
 
-pub fn slice_length(width: F64) -> F64 { width / F64(route.steps_per_width) }
+fn slice_length(width: F64) -> F64 { width / F64(route.steps_per_width) }
 
 // Each stroke is a new strip, which starts face up.
 pub fn lay(stroke: [Vector], width: F64) -> List<Slice> {

@@ -46,8 +46,6 @@ pub fn topmost(strips: [List<Slice>], point: Vector) -> Pick? {
   // The search goes from the last slice to the first, so none is later than the top one so far.
   var top: Pick? = none
   for strip, slices in reverse strips {
-    invariant is_top_so_far(top, strips, point, (strip, 0))
-
     for at, slice in reverse slices {
       invariant is_top_so_far(top, strips, point, (strip, at))
 

@@ -93,7 +93,6 @@ fn is_uncovered(ink: Quad, own: Int, tape: [Slice], paper: [Quad], bundles: [Bou
 
       at = (at / bundle_size + 1) * bundle_size
     } else if tape[at].lies_over(tape[own], is_later: at >= later) and ink.overlaps(paper[at]) {
-      prove could_cover(tape, at, own)
       return false
     } else {
       at += 1

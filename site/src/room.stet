@@ -77,9 +77,11 @@ fn is_uncovered(ink: Quad, own: Int, tape: [Slice], paper: [Quad], bundles: [Bou
     not (could_cover(tape, other, own) and ink.overlaps(paper[other]))
   }
 
+  slice = tape[own]
+
   // The very next slice only touches this one, so it doesn't count as later paper.
   later = own + 2
-  var at = if tape[own].may_lie_under_earlier() { 0 } else { later }
+  var at = if slice.may_lie_under_earlier() { 0 } else { later }
   while at < paper.size {
     invariant every passed in 0..min(at, paper.size) {
       not (could_cover(tape, passed, own) and ink.overlaps(paper[passed]))
@@ -92,7 +94,7 @@ fn is_uncovered(ink: Quad, own: Int, tape: [Slice], paper: [Quad], bundles: [Bou
       }
 
       at = (at / bundle_size + 1) * bundle_size
-    } else if tape[at].lies_over(tape[own], is_later: at >= later) and ink.overlaps(paper[at]) {
+    } else if tape[at].lies_over(slice, is_later: at >= later) and ink.overlaps(paper[at]) {
       return false
     } else {
       at += 1

@@ -38,13 +38,10 @@ pub data Slice {
 }
 
 // Which paper is on top, for the words, for a press and for painting. Tucked paper lies under all
-// that isn't, and otherwise the later lies over the earlier.
-pub fn Slice.lies_over(self, other: Slice, is_later: Bool) -> Bool {
-  match (@is_tucked, other.is_tucked) {
-    (false, true) => true
-    (true, false) => false
-    else => is_later
-  }
+// that isn't, and otherwise the later lies over the earlier. It's inline for room.stet's sake,
+// whose inner loop is most of the time that Fit words takes.
+pub inline fn Slice.lies_over(self, other: Slice, is_later: Bool) -> Bool {
+  if @is_tucked { is_later and other.is_tucked } else { is_later or other.is_tucked }
 }
 
 // If not, a search for the paper over this slice can leave out all that's earlier.

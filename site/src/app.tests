@@ -1,5 +1,8 @@
 import test_tabs { css }
-import ./gestures { draw, first_letter, open_still, open_with, printed, queued, start_drawing }
+import ./gestures {
+  draw, first_letter, open_still, open_with, paste_over, printed, queued, start_drawing,
+  svg_file_of,
+}
 import ./patterns { Pattern }
 import ./samples { Sample }
 
@@ -37,6 +40,17 @@ test "each line is a numbered ticket, on paper of its own color" {
   expect tab.texts(css(".stub")) == ["01", "02"]
   expect tab.count(css(".face[fill='#ffeb99']")) > 0
   expect queued(tab) == "an extraordinarily long order"
+}
+
+test "the first poster in README.md comes out as it says" {
+  tab = open_still()
+  tab.click("Clear tape")
+  paste_over(tab, "Two eggs\nHot tea")
+  expect tab.texts(css("#tally")) == ["0 of 4 words printed"]
+  draw(tab, [(100, 450), (1100, 450)])
+  expect tab.texts(css(".stub")) == ["01", "02"] and printed(tab) == "Two eggs Hot tea"
+  expect tab.texts(css("#tally")) == ["4 of 4 words printed"]
+  expect svg_file_of(tab).name == "order-ticket.svg"
 }
 
 test "the page opens on a finished poster" {

@@ -1,5 +1,5 @@
 // Draws a ticket's heading above its words, and its barcode below them. Lengths along the tape are
-// in slices, and places across it are shares of the way from its middle to the words' top edge.
+// in slices, and places across it are shares of the way from its middle to its upper edge.
 import ./direction { small_print_direction }
 import ./lettering { Baseline, Glyph }
 import ./paper { svg_path }
@@ -55,7 +55,7 @@ fn row_of(ticket: Ticket, slices: Int) -> Row? {
   }
 }
 
-// The inset can take a row onto one more slice.
+// A heading's last letter leans onto one more slice, so each row is given one to spare.
 fn Row.run(self) -> (Int, Int) {
   origin = @baseline.origin
   if @baseline.is_turned { (origin - @slices - 1, origin) } else { (origin, origin + @slices + 1) }
